@@ -1,0 +1,58 @@
+// Exact plane geometry in whole numbers. x grows to the right, and y grows upward.
+part proofs/geometry
+
+// Lengths are in tenths of a millimeter, which is fine enough that rounding doesn't steer a roll.
+pub const meter = 10_000
+
+// A position, or a velocity.
+pub data Vector { x: Int, y: Int }
+
+pub fn Vector.plus(self, other: Vector) -> Vector { Vector { x: @x + other.x, y: @y + other.y } }
+
+pub fn Vector.minus(self, other: Vector) -> Vector { Vector { x: @x - other.x, y: @y - other.y } }
+
+// A straight line that includes both of its ends: a board, a stretch of ground or a move.
+pub data Segment { from: Vector, to: Vector }
+
+// Positive for a point to the left of the segment's line, negative to its right, and 0 on it. Its
+// size is in proportion to the point's distance from that line.
+pub fn Segment.side(self, point: Vector) -> Int {
+  (@to.x - @from.x) * (point.y - @from.y) - (@to.y - @from.y) * (point.x - @from.x)
+}
+
+// Whether the two segments have any point in common. It looks at their whole lengths, and not at
+// samples, so no move is long enough to jump over a board.
+pub fn Segment.touches(self, other: Segment) -> Bool {
+  claim if not result { never_meet(self, other) }
+
+  proof apart_never_meet(self, other)
+  is_apart = boxes_are_apart(self, other) or @has_on_one_side(other) or other.has_on_one_side(self)
+  not is_apart
+}
+
+fn boxes_are_apart(a: Segment, b: Segment) -> Bool {
+  max(a.from.x, a.to.x) < min(b.from.x, b.to.x)
+    or max(b.from.x, b.to.x) < min(a.from.x, a.to.x)
+    or max(a.from.y, a.to.y) < min(b.from.y, b.to.y)
+    or max(b.from.y, b.to.y) < min(a.from.y, a.to.y)
+}
+
+fn Segment.has_on_one_side(self, other: Segment) -> Bool {
+  first = @side(other.from)
+  second = @side(other.to)
+  (first > 0 and second > 0) or (first < 0 and second < 0)
+}
+
+// The point i/n of the way along a is the point j/n of the way along b. Segments with whole-number
+// ends that meet at all do so at such a point, though its coordinates needn't be whole.
+spec fn meet_at(a: Segment, b: Segment, i: Int, j: Int, n: Int) -> Bool {
+  n > 0
+    and 0 <= i <= n
+    and 0 <= j <= n
+    and (n - i) * a.from.x + i * a.to.x == (n - j) * b.from.x + j * b.to.x
+    and (n - i) * a.from.y + i * a.to.y == (n - j) * b.from.y + j * b.to.y
+}
+
+pub spec fn never_meet(a: Segment, b: Segment) -> Bool {
+  every i: Int, j: Int, n: Int { not meet_at(a, b, i, j, n) }
+}
