@@ -11,6 +11,22 @@ pub fn Vector.plus(self, other: Vector) -> Vector { Vector { x: @x + other.x, y:
 
 pub fn Vector.minus(self, other: Vector) -> Vector { Vector { x: @x - other.x, y: @y - other.y } }
 
+// Multiplies by a fraction, and rounds to the nearest whole numbers.
+pub fn Vector.scaled(self, numerator: Int, denominator: Int) -> Vector {
+  require denominator > 0
+
+  Vector { x: nearest(@x * numerator, denominator), y: nearest(@y * numerator, denominator) }
+}
+
+fn nearest(numerator: Int, denominator: Int) -> Int {
+  (numerator + numerator.sign() * (denominator / 2)) / denominator
+}
+
+pub fn Vector.dot(self, other: Vector) -> Int { @x * other.x + @y * other.y }
+
+// Rounded down.
+pub fn Vector.length(self) -> Int { @dot(self).isqrt() }
+
 // A straight line that includes both of its ends: a board, a stretch of ground or a move.
 pub data Segment { from: Vector, to: Vector }
 

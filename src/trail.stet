@@ -1,0 +1,81 @@
+// The orange's path among walls, which are the boards and the ground. Only this module can extend a
+// path, so its claim covers every move that the orange makes.
+import ./geometry { Segment, Vector, never_meet }
+
+// Parts of a move, or of a tick, are counted in these.
+pub const whole = 10_000
+
+pub type Trail { pub readonly walls: List<Segment>, pub readonly path: List<Vector> }
+  claim @path.size > 0
+  claim every wall in @walls { stays_clear(@path, wall) }
+
+// No straight piece of the path has a point in common with the wall.
+pub spec fn stays_clear(path: [Vector], wall: Segment) -> Bool {
+  every i in 1..path.size { never_meet(Segment { from: path[i - 1], to: path[i] }, wall) }
+}
+
+// Which wall stopped a move, and what part of the move came before it.
+pub data Contact { wall: Size, part: Int }
+
+pub fn Trail.new(take walls: List<Segment>, start: Vector) -> Trail {
+  Trail { walls, path: [start] }
+}
+
+pub fn Trail.position(self) -> Vector { @path[@path.size - 1] }
+
+// Moves by `step`, or else to just short of the first wall in the way.
+pub fn Trail.advance(edit self, step: Vector) -> Contact? {
+  claim @walls == old @walls and @path[0] == (old @path)[0]
+  claim if result is none { @position() == (old self).position().plus(step) }
+
+  from = @position()
+  move = Segment { from, to: from.plus(step) }
+  contact = first_contact(@walls, move) else {
+    @path.push(move.to)
+    return none
+  }
+
+  // The stopping point is rounded, which can put it on or past a wall, so back off until it's
+  // clear.
+  var margin = 1
+  while margin < contact.part {
+    stop = from.plus(step.scaled(contact.part - margin, whole))
+    if first_contact(@walls, Segment { from, to: stop }) is none {
+      @path.push(stop)
+      break
+    }
+
+    margin *= 2
+  }
+
+  contact
+}
+
+// If two walls tie, the earlier one in the list is hit.
+fn first_contact(walls: [Segment], move: Segment) -> Contact? {
+  claim if result is none {
+    every wall in walls { never_meet(move, wall) }
+  }
+
+  var first: Contact? = none
+  for index, wall in walls {
+    if not move.touches(wall) { continue }
+    part = part_before(wall, move)
+    if first is some(earlier) and earlier.part <= part { continue }
+    first = Contact { wall: index, part }
+  }
+
+  first
+}
+
+// How much of a move comes before a wall that it touches.
+fn part_before(wall: Segment, move: Segment) -> Int {
+  before = wall.side(move.from)
+  after = wall.side(move.to)
+  if before != after { return whole * before / (before - after) }
+
+  // The move is along the wall's own line, so it meets the nearer end.
+  if move.from == move.to { return 0 }
+  nearer = min(wall.from.minus(move.from).length(), wall.to.minus(move.from).length())
+  min(whole * nearer / move.to.minus(move.from).length(), whole)
+}
