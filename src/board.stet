@@ -1,0 +1,39 @@
+// The grid that the player sees, and the boards that are set on it.
+import ./geometry { Segment, Vector, meter }
+
+pub const columns = 72
+pub const rows = 22
+
+// A terminal's characters are about twice as tall as they're wide, so this keeps angles true.
+pub const column_width = meter
+pub const row_height = 2 * meter
+
+pub type Column = Int where 0 <= it < columns
+pub type Row = Int where 0 <= it < rows  // Row 0 is the lowest.
+
+// In degrees from level. A positive angle rises to the right.
+pub type Angle = Int where -90 <= it <= 90 and it % 15 == 0
+
+pub fn cell_center(column: Int, row: Int) -> Vector {
+  Vector { x: column * column_width + column_width / 2, y: row * row_height + row_height / 2 }
+}
+
+pub fn column_of(point: Vector) -> Int { point.x.floor_div(column_width) }
+
+pub fn row_of(point: Vector) -> Int { point.y.floor_div(row_height) }
+
+// A board is six meters long, and has its middle at the center of a cell.
+pub data Board { column: Column, row: Row, angle: Angle }
+
+Board is Ordered
+
+// Three meters times the sines of 0, 15, 30 and so on up to 90 degrees.
+const half_rises = [0, 7765, 15_000, 21_213, 25_981, 28_978, 30_000]
+
+pub fn Board.middle(self) -> Vector { cell_center(@column, @row) }
+
+pub fn Board.line(self) -> Segment {
+  notch = @angle.abs() / 15
+  half = Vector { x: half_rises[6 - notch], y: @angle.sign() * half_rises[notch] }
+  Segment { from: @middle().minus(half), to: @middle().plus(half) }
+}

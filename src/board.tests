@@ -1,0 +1,13 @@
+test "a board is six meters long, centered on its cell and at the angle that was asked for" {
+  angle = 15 * each(-6..=6)
+  line = Board { column: 10, row: 3, angle }.line()
+  span = line.to.minus(line.from)
+  expect line.from.plus(line.to) == Vector { x: 21 * meter, y: 14 * meter }
+  expect (span.length() - 6 * meter).abs() <= 1
+  expect (F64(span.y).atan2(F64(span.x)) - F64(angle).to_radians()).abs() < 0.0001
+}
+
+test "a cell's center is in that cell" (column: Column, row: Row) {
+  center = cell_center(column, row)
+  expect (column_of(center), row_of(center)) == (column, row)
+}

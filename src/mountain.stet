@@ -1,0 +1,79 @@
+// A mountain seen from the side, with the picnic at the top left and the child at the bottom.
+import ./board { Board, Column, column_width, columns, row_height, rows }
+import ./condition { Zone }
+import ./geometry { Segment, Vector, meter }
+
+// A corner of the ground, at the bottom left of a cell. Its zone lasts until the next corner, and
+// includes the air above.
+pub data Corner { column: Int, row: Int, zone: Zone }
+  where 0 <= column <= columns and 0 <= row < rows
+
+// The corners go from one side of the grid to the other. The first two are the picnic's ledge.
+pub type Ground = List<Corner> where spans_the_grid(it)
+
+fn spans_the_grid(corners: [Corner]) -> Bool {
+  corners.size >= 2
+    and corners[0].column == 0
+    and corners[corners.size - 1].column == columns
+    and corners.map(corner => corner.column).is_sorted()
+}
+
+pub data Mountain { name: Text, ground: Ground, child_column: Column, max_boards: Size }
+
+// Why a board can't go where the player asked.
+pub type Obstacle = underground | picnic
+
+// The child catches an orange that's within this distance to either side, and this high at most.
+const reach_across = 2 * meter
+const reach_up = 3 * meter
+
+fn Corner.position(self) -> Vector { Vector { x: @column * column_width, y: @row * row_height } }
+
+pub fn Mountain.slopes(self) -> List<Segment> {
+  List.filled_by(@ground.size - 1, i => {
+    Segment { from: @ground[i].position(), to: @ground[i + 1].position() }
+  })
+}
+
+// The index of the corner that begins the stretch of ground at x.
+fn Mountain.stretch_at(self, x: Int) -> Size {
+  require 0 <= x < columns * column_width
+
+  @ground.find_last_where(corner => corner.position().x <= x) else panic("the ground starts at 0")
+}
+
+pub fn Mountain.zone_at(self, x: Int) -> Zone { @ground[@stretch_at(x)].zone }
+
+pub fn Mountain.height_at(self, x: Int) -> Int {
+  stretch = @stretch_at(x)
+  left = @ground[stretch].position()
+  right = @ground[stretch + 1].position()
+  left.y + (right.y - left.y) * (x - left.x) / (right.x - left.x)
+}
+
+pub fn Mountain.is_underground(self, point: Vector) -> Bool { point.y < @height_at(point.x) }
+
+// Where the orange is as it slips off the ledge.
+pub fn Mountain.start(self) -> Vector {
+  @ground[1].position().plus(Vector { x: meter / 2, y: meter / 2 })
+}
+
+pub fn Mountain.child_feet(self) -> Vector {
+  x = board.cell_center(@child_column, 0).x
+  Vector { x, y: @height_at(x) }
+}
+
+pub fn Mountain.is_in_reach(self, point: Vector) -> Bool {
+  offset = point.minus(@child_feet())
+  offset.x.abs() <= reach_across and offset.y <= reach_up
+}
+
+// A board's ends may be buried, so that it can be a ramp, but its middle may not.
+pub fn Mountain.obstacle_to(self, plank: Board) -> Obstacle? {
+  if @is_underground(plank.middle()) { return :underground }
+
+  blanket = Segment { from: Vector { x: 0, y: @start().y }, to: @start() }
+  if plank.line().touches(blanket) { return :picnic }
+
+  none
+}
