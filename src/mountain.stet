@@ -14,6 +14,7 @@ pub type Ground = List<Corner> where spans_the_grid(it)
 fn spans_the_grid(corners: [Corner]) -> Bool {
   corners.size >= 2
     and corners[0].column == 0
+    and corners[1].column < columns
     and corners[corners.size - 1].column == columns
     and corners.map(corner => corner.column).is_sorted()
 }

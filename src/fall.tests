@@ -1,0 +1,86 @@
+import ./samples { cliff, corner, hillside }
+
+fn plank(column: Int, row: Int, angle: Int) -> Board { Board { column, row, angle } }
+
+// How far the orange rises above its first hit afterward, in centimeters.
+fn first_bounce(fall: Fall) -> Int {
+  hit = fall.hits[0].before
+  top = fall.snapshots[hit.tick..].map(snapshot => snapshot.position.y).max() else never
+  (top - hit.position.y) / 100
+}
+
+test "in free fall, the orange gains ten meters a second in each second" {
+  after_a_second = trace(cliff(:snow, 10), []).snapshots[20]
+  expect after_a_second.velocity == Vector { x: 2 * meter_per_second, y: -10 * meter_per_second }
+  expect after_a_second.position == Vector { x: 65_000, y: 225_000 - 52_500 }
+}
+
+test "from four and a half meters, a frozen orange bounces over two, and the others hardly at all" {
+  expect 200 < first_bounce(trace(cliff(:snow, 2), [])) < 260
+  expect first_bounce(trace(cliff(:forest, 2), [])) == 0
+  expect first_bounce(trace(cliff(:desert, 2), [])) < 15
+}
+
+test "a wet orange sticks to a board of up to 45 degrees, and slides off a steeper one" {
+  angle = each(0, -15, -30, -45, -60)
+  fall = trace(cliff(:forest, 5), [plank(6, 4, angle)])
+  expect fall.ending == :stopped
+  expect (fall.last.position.y > 6 * meter) == (angle != -60)
+}
+
+test "a warm orange rolls down a gentle slope, where a wet one sticks" {
+  (zone, ending) =
+    each((condition.Zone.desert, Ending.caught), (condition.Zone.forest, Ending.stopped))
+  ground = [corner(0, 7, zone), corner(4, 7, zone), corner(4, 6, zone), corner(72, 1, zone)]
+  expect trace(Mountain { ..hillside(), ground }, []).ending == ending
+}
+
+test "a wet orange that sticks in the desert dries out and rolls on" {
+  ground = [
+    corner(0, 8, :forest),
+    corner(4, 8, :forest),
+    corner(4, 7, :forest),
+    corner(5, 7, :desert),
+    corner(72, 1, :desert),
+  ]
+  fall = trace(Mountain { ..hillside(), ground }, [])
+  expect fall.snapshots[20].condition == :wet and fall.snapshots[40].condition == :wet
+  expect fall.snapshots[20].position == fall.snapshots[40].position
+  expect fall.ending == :caught and fall.last.condition == :warm
+}
+
+test "the orange stays frozen for a second and a half after it leaves the snow" {
+  snapshots = trace(hillside(), []).snapshots
+  left = snapshots.first_where(snapshot => snapshot.position.x >= 22 * meter) else never
+  thawed = snapshots.first_where(snapshot => snapshot.condition != :frozen) else never
+  expect thawed.tick - left.tick == 31
+}
+
+test "the orange survives three bruises, and the fourth squashes it at once" {
+  survivor = trace(Mountain { ..cliff(:desert, 19), child_column: 12 }, [])
+  expect (survivor.ending, survivor.bruises) == (:caught, 3)
+
+  victim = trace(cliff(:desert, 19), [plank(6, 16, -15), plank(17, 1, 30)])
+  expect (victim.ending, victim.bruises) == (:squashed, 4)
+  expect victim.hits.last()?.before.position == victim.last.position
+}
+
+test "an orange can be lost over the far side" {
+  ground = [corner(0, 20, :snow), corner(4, 20, :snow), corner(4, 19, :snow), corner(72, 0, :snow)]
+  fall = trace(Mountain { ..hillside(), ground, child_column: 0 }, [])
+  expect fall.ending == :left_the_mountain
+}
+
+test "where the orange hits two boards at once, their order doesn't matter" {
+  crossed = [plank(6, 4, 30), plank(6, 4, -30)]
+  expect trace(cliff(:snow, 5), crossed) == trace(cliff(:snow, 5), crossed.reversed())
+}
+
+test "an orange settles between two boards, unless it's frozen and they're nearly level" {
+  zone = each(condition.Zone.all)
+  steepness = each(15, 45, 75)
+  fall = trace(cliff(zone, 6), [plank(6, 4, -steepness), plank(7, 4, steepness)])
+  bounces_out = zone == :snow and steepness == 15
+  expect fall.ending == :stopped
+  expect (fall.last.position.y < 6 * meter) == bounces_out
+}
