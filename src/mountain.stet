@@ -69,9 +69,10 @@ pub fn Mountain.is_in_reach(self, point: Vector) -> Bool {
   offset.x.abs() <= reach_across and offset.y <= reach_up
 }
 
-// A board's ends may be buried, so that it can be a ramp, but its middle may not.
+// Part of a board may be buried, so that it can be a ramp, but not all of it.
 pub fn Mountain.obstacle_to(self, plank: Board) -> Obstacle? {
-  if @is_underground(plank.middle()) { return :underground }
+  breaks_surface = @slopes().any(slope => slope.touches(plank.line()))
+  if @is_underground(plank.middle()) and not breaks_surface { return :underground }
 
   blanket = Segment { from: Vector { x: 0, y: @start().y }, to: @start() }
   if plank.line().touches(blanket) { return :picnic }

@@ -23,9 +23,9 @@ test "the child reaches two meters to each side, and three meters up" {
   expect not hillside().is_in_reach(feet.plus(Vector { x: 0, y: 3 * meter + 1 }))
 }
 
-test "a board can't be underground or through the picnic" {
+test "a board can't be wholly underground or through the picnic" {
   expect hillside().obstacle_to(Board { column: 60, row: 0, angle: 0 }) == :underground
-  expect hillside().obstacle_to(Board { column: 60, row: 1, angle: 45 }) is none
+  expect hillside().obstacle_to(Board { column: 60, row: 0, angle: 45 }) is none
   expect hillside().obstacle_to(Board { column: 4, row: 12, angle: 90 }) == :picnic
   expect hillside().obstacle_to(Board { column: 5, row: 12, angle: 90 }) is none
 }

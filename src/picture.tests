@@ -1,0 +1,38 @@
+import ./samples { cliff, hillside }
+
+test "a fall is drawn with its conditions, its bruises and the boards" {
+  boards = [Board { column: 7, row: 10, angle: -15 }, Board { column: 50, row: 2, angle: 30 }]
+  expect draw(hillside(), boards, fall.trace(hillside(), boards))[8..].join("\n") == `
+    13 |
+    12 |\_/ **
+    11 |#### ****
+    10 |####"""1___
+     9 |#######   ******
+     8 |#############   ****
+     7 |###################*******
+     6 |######################^^^******
+     5 |######################^^^^^^^^^******
+     4 |######################^^^^^^^^^^^^:::oooooo
+     3 |######################^^^^^^^^^^^^:::::::::oooooo   /ooooo
+     2 |######################^^^^^^^^^^^^:::::::::::::::X2/     ooo     \O/
+     1 |######################^^^^^^^^^^^^::::::::::::::/::::::    ooXoo@/ \
+     0 |######################^^^^^^^^^^^^::::::::::::::::::::::::::::::::::::::
+        +----+----+----+----+----+----+----+----+----+----+----+----+----+----+-
+        0    5    10   15   20   25   30   35   40   45   50   55   60   65   70
+        [snow                 [forest     [desert
+    `
+}
+
+test "each angle looks different" {
+  boards = List.filled_by(9, i => Board { column: 3 + 8 * i, row: 20, angle: 15 * (i - 2) })
+  expect draw(cliff(:snow, 2), boards, none)[..3].join("\n") == `
+    21 | \                                   /      //      /      /       |
+    20 |  \1\   """2___ ===3=== ___4"""   /5/      6       7       8       9
+    19 |     \                           /       //       /        /       |
+    `
+}
+
+test "a board anywhere leaves the picture its size" (plank: Board) {
+  lines = draw(hillside(), [plank], fall.trace(hillside(), [plank]))
+  expect lines.size == rows + 3 and lines.all(line => line.size <= 76)
+}
