@@ -15,13 +15,14 @@ pub table Zone | condition: Condition {
 // `grip` percent is taken off its speed along that surface. `firmness` is the speed of a hit that
 // bruises it, in meters a second. It keeps the condition for `linger` ticks outside its zone.
 pub table Condition | spring: Int | grip: Int | firmness: Int | linger: Int {
-  frozen            | 75          | 20        | 15            | 30
+  frozen            | 85          | 20        | 15            | 30
   wet               | 0           | 120       | 12            | 40
-  warm              | 15          | 4         | 8             | 20
+  warm              | 20          | 4         | 8             | 20
 }
 
-// A softer hit than this doesn't bounce, so that the orange settles and doesn't rattle forever.
-const least_bouncing_speed = meter_per_second
+// Every bounce loses this much as well. Gravity acts a whole tick at a time, which can add as much
+// to a bounce, and without the loss a small one would repeat forever.
+const bounce_loss = meter_per_second / 2
 
 // A speed split in two: at right angles to a surface, and along it in either direction.
 pub data Split { across: Int, along: Int }
@@ -35,7 +36,7 @@ pub fn Condition.rebound(self, hit: Split) -> Split {
   claim 0 <= result.along <= hit.along or hit.along <= result.along <= 0
 
   // Frozen, it bounces high.
-  claim if self == :frozen and hit.across >= meter_per_second {
+  claim if self == :frozen and hit.across >= 4 * meter_per_second {
     10 * result.across >= 7 * hit.across
   }
 
@@ -47,7 +48,7 @@ pub fn Condition.rebound(self, hit: Split) -> Split {
   claim if self == :warm { 5 * result.across <= hit.across }
   claim if self == :warm { 20 * (hit.along.abs() - result.along.abs()) <= hit.across }
 
-  across = if hit.across < least_bouncing_speed { 0 } else { hit.across * @spring / 100 }
+  across = max(hit.across * @spring / 100 - bounce_loss, 0)
   braking = min(hit.across * @grip / 100, hit.along.abs())
   Split { across, along: hit.along - hit.along.sign() * braking }
 }

@@ -1,8 +1,8 @@
 test "the same hit bounces a frozen orange, stops a wet one and lets a warm one roll on" {
   hit = Split { across: 4000, along: -3000 }
-  expect Condition.frozen.rebound(hit) == Split { across: 3000, along: -2200 }
+  expect Condition.frozen.rebound(hit) == Split { across: 3150, along: -2200 }
   expect Condition.wet.rebound(hit) == Split { across: 0, along: 0 }
-  expect Condition.warm.rebound(hit) == Split { across: 600, along: -2840 }
+  expect Condition.warm.rebound(hit) == Split { across: 550, along: -2840 }
 }
 
 test "a wet orange slides on after a glancing hit" {

@@ -19,8 +19,10 @@ const max_moves_per_tick = 4
 // in.
 const lift = 5
 
-// The orange has stopped once it has stayed this close to one spot for a second.
+// The orange has stopped once it has stayed near one spot, in one condition, for longer than any
+// condition lingers. Until then it might dry or thaw, and move on.
 const stopping_distance = meter / 20
+const stopping_ticks = 3 * ticks_per_second
 
 pub type Ending = caught | squashed | stopped | left_the_mountain | out_of_time
 
@@ -123,13 +125,14 @@ fn Orange.sudden_ending(self, mountain: Mountain) -> Ending? {
 
 fn Orange.ending(self, mountain: Mountain) -> Ending? {
   if @sudden_ending(mountain) is some(ending) { return ending }
-  if @ticks_at_rest >= ticks_per_second { return :stopped }
+  if @ticks_at_rest >= stopping_ticks { return :stopped }
   if @tick >= max_ticks { return :out_of_time }
   none
 }
 
 fn Orange.pass_tick(edit self, mountain: Mountain, boards: [Board]) {
   @tick += 1
+  earlier_condition = @peel.condition
   @peel = @peel.after_tick_in(mountain.zone_at(@trail.position().x))
   @velocity.y -= gravity
 
@@ -141,9 +144,8 @@ fn Orange.pass_tick(edit self, mountain: Mountain, boards: [Board]) {
     if @sudden_ending(mountain) is not none { break }
   }
 
-  // An orange that's about to dry or thaw hasn't stopped for good.
   drift = @trail.position().minus(@resting_place)
-  if @peel.ticks_away > 0 or max(drift.x.abs(), drift.y.abs()) > stopping_distance {
+  if @peel.condition != earlier_condition or max(drift.x.abs(), drift.y.abs()) > stopping_distance {
     @resting_place = @trail.position()
     @ticks_at_rest = 0
   } else {

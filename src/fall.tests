@@ -16,7 +16,7 @@ test "in free fall, the orange gains ten meters a second in each second" {
 }
 
 test "from four and a half meters, a frozen orange bounces over two, and the others hardly at all" {
-  expect 200 < first_bounce(trace(cliff(:snow, 2), [])) < 260
+  expect 250 < first_bounce(trace(cliff(:snow, 2), [])) < 310
   expect first_bounce(trace(cliff(:forest, 2), [])) == 0
   expect first_bounce(trace(cliff(:desert, 2), [])) < 15
 }
@@ -83,4 +83,22 @@ test "an orange settles between two boards, unless it's frozen and they're nearl
   bounces_out = zone == :snow and steepness == 15
   expect fall.ending == :stopped
   expect (fall.last.position.y < 6 * meter) == bounces_out
+}
+
+test "a frozen orange that bounces straight up and down settles" {
+  ground = [corner(0, 20, :snow), corner(4, 20, :snow), corner(4, 17, :snow), corner(72, 1, :snow)]
+  fall = trace(Mountain { ..hillside(), ground }, [plank(5, 20, 75), plank(5, 17, 0)])
+  expect fall.ending == :stopped
+}
+
+test "an orange that rocks across the border of two zones stops" {
+  ground = [
+    corner(0, 6, :desert),
+    corner(4, 6, :desert),
+    corner(4, 1, :desert),
+    corner(7, 1, :snow),
+    corner(72, 1, :snow),
+  ]
+  fall = trace(Mountain { ..hillside(), ground }, [plank(5, 4, -15), plank(8, 4, 15)])
+  expect fall.ending == :stopped and (fall.last.position.x - 7 * meter).abs() < meter / 100
 }

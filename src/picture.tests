@@ -5,17 +5,17 @@ test "a fall is drawn with its conditions, its bruises and the boards" {
   expect draw(hillside(), boards, fall.trace(hillside(), boards))[8..].join("\n") == `
     13 |
     12 |\_/ **
-    11 |#### ****
+    11 |#### *****
     10 |####"""1___
-     9 |#######   ******
-     8 |#############   ****
-     7 |###################*******
-     6 |######################^^^******
+     9 |#######   ********
+     8 |#############    ***
+     7 |################### ******
+     6 |######################^^^ *****
      5 |######################^^^^^^^^^******
      4 |######################^^^^^^^^^^^^:::oooooo
-     3 |######################^^^^^^^^^^^^:::::::::oooooo   /ooooo
-     2 |######################^^^^^^^^^^^^:::::::::::::::X2/     ooo     \O/
-     1 |######################^^^^^^^^^^^^::::::::::::::/::::::    ooXoo@/ \
+     3 |######################^^^^^^^^^^^^:::::::::oooooo   /oooooo
+     2 |######################^^^^^^^^^^^^:::::::::::::::X2/      oo     \O/
+     1 |######################^^^^^^^^^^^^::::::::::::::/::::::     oXoo@/ \
      0 |######################^^^^^^^^^^^^::::::::::::::::::::::::::::::::::::::
         +----+----+----+----+----+----+----+----+----+----+----+----+----+----+-
         0    5    10   15   20   25   30   35   40   45   50   55   60   65   70
