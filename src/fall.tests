@@ -60,7 +60,7 @@ test "the orange survives three bruises, and the fourth squashes it at once" {
   survivor = trace(Mountain { ..cliff(:desert, 19), child_column: 12 }, [])
   expect (survivor.ending, survivor.bruises) == (:caught, 3)
 
-  victim = trace(cliff(:desert, 19), [plank(6, 16, -15), plank(17, 1, 30)])
+  victim = trace(cliff(:desert, 19), [plank(6, 16, -15)])
   expect (victim.ending, victim.bruises) == (:squashed, 4)
   expect victim.hits.last()?.before.position == victim.last.position
 }

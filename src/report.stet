@@ -1,0 +1,101 @@
+// Tells the story of a fall in words.
+import ./board { Board, column_of, row_of }
+import ./condition { meter_per_second, ticks_per_second }
+import ./fall { Fall, Hit, Snapshot }
+import ./geometry { meter }
+import ./mountain { Mountain }
+
+// What happened on the way down, and then the bruises, the condition and the landing place.
+pub fn story(mountain: Mountain, boards: [Board], traced: Fall) -> List<Text> {
+  events = condition_changes(traced) + notable_hits(boards, traced)
+  lines = events.sorted_by(event => event.at.tick).map(event => event.line())
+  lines + [
+    "Bruises: {traced.bruises}. Condition: {traced.last.condition.name}. "
+      + "Landing place: {landing_place(mountain, traced)}.",
+    verdict(traced),
+  ]
+}
+
+type Event { at: Snapshot, what: Text }
+
+fn Event.line(self) -> Text {
+  place = "column {column_of(@at.position)}, row {row_of(@at.position)}"
+  "{seconds(@at.tick).pad_start(6)} s  {place.pad_end(17)}  {@what}"
+}
+
+fn seconds(tick: Int) -> Text {
+  hundredths = tick * 100 / ticks_per_second
+  "{hundredths / 100}.{(hundredths % 100).zero_pad(2)}"
+}
+
+fn condition_changes(traced: Fall) -> List<Event> {
+  var events = List<Event>()
+  for run in traced.snapshots.chunks_by(snapshot => snapshot.condition) {
+    verb = if run[0].tick == 0 { "slips from the picnic," } else { "is now" }
+    events.push(Event { at: run[0], what: "{verb} {run[0].condition.name}" })
+  }
+
+  events
+}
+
+// A rolling orange touches the surface in every tick, so only the first touch of each board and the
+// hits that bruise are told.
+fn notable_hits(boards: [Board], traced: Fall) -> List<Event> {
+  var events = List<Event>(), touched = List<Board>()
+  for hit in traced.hits {
+    is_first_touch = hit.board is some(plank) and not touched.has(plank)
+    if is_first_touch or hit.bruises > 0 {
+      events.push(Event { at: hit.before, what: describe(hit, boards) })
+      if hit.board is some(plank) { touched.push(plank) }
+    }
+  }
+
+  events
+}
+
+fn describe(hit: Hit, boards: [Board]) -> Text {
+  surface = if hit.board is some(plank) {
+    "board {(boards.find(plank) else panic("the fall was traced with these boards")) + 1}"
+  } else {
+    "the ground"
+  }
+
+  damage = if hit.bruises > 0 { ": {hit.bruises.with_noun("bruise", "bruises")}" } else { "" }
+  "hits {surface} at {hit.speed / meter_per_second} m/s{damage}"
+}
+
+fn landing_place(mountain: Mountain, traced: Fall) -> Text {
+  position = traced.last.position
+  column = board.Column.of(column_of(position)) else {
+    return if position.x < 0 { "beyond the left edge" } else { "beyond the right edge" }
+  }
+
+  "column {column}, row {row_of(position)}, in the {mountain.zone_at(position.x).name}"
+}
+
+fn verdict(traced: Fall) -> Text {
+  match traced.ending {
+    :caught if traced.bruises == 0 => "The child catches a perfect orange. You win!"
+    :caught => "The child catches the orange. You win! Can you do it without a bruise?"
+    :squashed => "The orange is squashed. The child is still waiting."
+    :stopped if traced.last.condition == :wet => "The orange is stuck. The child is still waiting."
+    :stopped => "The orange has stopped. The child is still waiting."
+    :left_the_mountain => "The orange is lost. The child is still waiting."
+    :out_of_time => "The orange is still going after two minutes, and the child goes home."
+  }
+}
+
+// The fall's own whole numbers, with a line for each tick.
+pub fn ticks(traced: Fall) -> List<Text> {
+  heading: List<Text> = [
+    "There are {ticks_per_second} ticks in a second, and {meter} units in a meter (one column).",
+    "{cells(["tick", "x", "y", "x speed", "y speed"])}  condition",
+  ]
+
+  heading + traced.snapshots.map(at => {
+    numbers = [at.tick, at.position.x, at.position.y, at.velocity.x, at.velocity.y]
+    "{cells(numbers.map(number => "{number}"))}  {at.condition.name}"
+  })
+}
+
+fn cells(texts: [Text]) -> Text { texts.map(text => text.pad_start(9)).join("") }
