@@ -1,0 +1,67 @@
+// The player's work on one mountain: the boards that are set, the last drop and the best one.
+import ./board { Board }
+import ./fall { Fall }
+import ./mountain { Mountain }
+
+pub type Attempt {
+  pub readonly mountain: Mountain,
+  pub readonly boards: List<Board> = [],
+  pub readonly last_fall: Fall? = none,
+  pub readonly fewest_bruises: Int? = none,  // Among the drops that won.
+}
+  claim @boards.size <= @mountain.max_boards
+
+pub table Refusal | message: Str {
+  out_of_boards   | "All of your boards are in use. Move or remove one."
+  no_such_board   | "There's no board with that number."
+  underground     | "That board would be wholly underground."
+  on_the_picnic   | "That board would go through the picnic."
+}
+
+pub fn Attempt.new(take mountain: Mountain) -> Attempt { Attempt { mountain } }
+
+pub fn Attempt.add(edit self, plank: Board) {
+  claim succeeds
+    == (old @boards.size < @mountain.max_boards and @mountain.obstacle_to(plank) is none)
+  claim @boards == if succeeds { old @boards + [plank] } else { old @boards }
+
+  if @boards.size >= @mountain.max_boards { fail Refusal.out_of_boards }
+  check_place(@mountain, plank)
+  @boards.push(plank)
+}
+
+// Boards are numbered from 1.
+pub fn Attempt.move(edit self, number: Int, plank: Board) {
+  claim if fails { @boards == old @boards }
+
+  if not (1 <= number <= @boards.size) { fail Refusal.no_such_board }
+  check_place(@mountain, plank)
+  @boards[number - 1] = plank
+}
+
+pub fn Attempt.remove(edit self, number: Int) {
+  claim if fails { @boards == old @boards }
+
+  if not (1 <= number <= @boards.size) { fail Refusal.no_such_board }
+  _ = @boards.remove(number - 1)
+}
+
+pub fn Attempt.clear(edit self) { @boards.clear() }
+
+pub fn Attempt.drop_orange(edit self) -> Fall {
+  traced = fall.trace(@mountain, @boards)
+  if traced.ending == :caught {
+    @fewest_bruises = min(@fewest_bruises else traced.bruises, traced.bruises)
+  }
+
+  @last_fall = traced
+  traced
+}
+
+fn check_place(mountain: Mountain, plank: Board) {
+  match mountain.obstacle_to(plank) {
+    some(:underground) => fail Refusal.underground
+    some(:picnic) => fail Refusal.on_the_picnic
+    none => {}
+  }
+}

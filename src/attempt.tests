@@ -1,0 +1,37 @@
+import ./samples { hillside }
+
+fn plank(column: Int, row: Int, angle: Int) -> Board { Board { column, row, angle } }
+
+test "boards can be added up to the limit, moved and removed" {
+  var attempt = Attempt.new(hillside())
+  attempt.add(plank(10, 15, 0))
+  attempt.add(plank(20, 15, 0))
+  expect attempt.add(plank(30, 15, 0)) fails :out_of_boards
+
+  attempt.move(2, plank(25, 15, 45))
+  attempt.remove(1)
+  expect attempt.boards == [plank(25, 15, 45)]
+}
+
+test "a board can't be added or moved to a bad place, or changed if it isn't there" {
+  var attempt = Attempt.new(hillside())
+  attempt.add(plank(10, 15, 0))
+  expect attempt.add(plank(10, 2, 0)) fails :underground
+  expect attempt.move(1, plank(4, 12, 90)) fails :on_the_picnic
+  expect attempt.move(each(0, 2), plank(20, 15, 0)) fails :no_such_board
+  expect attempt.remove(each(Int.min_value(), 0, 2)) fails :no_such_board
+  expect attempt.boards == [plank(10, 15, 0)]
+}
+
+test "only a win counts as the best drop, and a worse win doesn't replace it" {
+  var attempt = Attempt.new(hillside())
+  attempt.add(plank(8, 10, 90))
+  expect attempt.drop_orange().ending == :stopped and attempt.fewest_bruises is none
+
+  bruising = [plank(50, 2, 30), plank(7, 10, -15)]
+  for (boards, best) in [(bruising[..], 2), (bruising[..0], 0), (bruising[..], 0)] {
+    attempt.clear()
+    for piece in boards { attempt.add(piece) }
+    expect attempt.drop_orange().ending == :caught and attempt.fewest_bruises == best
+  }
+}
