@@ -5,7 +5,7 @@ import ./fall { Fall }
 import ./geometry { Vector }
 import ./mountain { Mountain }
 
-pub const legend = "Trail: * frozen  ~ wet  o warm  X bruise  @ orange"
+pub const legend = "* frozen  ~ wet  o warm  X bruise  @ orange"
 
 table ground_symbol(zone: Zone) -> u8 {
   :snow   => '#'

@@ -1,0 +1,164 @@
+// Answers each of the player's commands with lines of text.
+import ./attempt { Attempt, Refusal }
+import ./board { Board }
+import ./command { Command, Mistake }
+import ./condition { Zone, ticks_per_second }
+import ./fall
+import ./picture
+import ./puzzles { puzzles }
+import ./report
+
+// There's an attempt for each puzzle, so the player can leave a mountain and come back to it.
+pub type Game { attempts: List<Attempt>, current: Size = 0, pub readonly is_over: Bool = false }
+
+pub fn Game.new() -> Game {
+  Game { attempts: puzzles.map(puzzle => Attempt.new(puzzle.mountain)) }
+}
+
+pub fn Game.opening(self) -> List<Text> {
+  welcome: List<Text> = [
+    "AN ORANGE DOWN THE MOUNTAIN",
+    "An orange slips from the picnic, and a child is waiting at the bottom.",
+    "Type drop to let it go, board 7 14 0 to set a board, or help.",
+    "",
+  ]
+
+  welcome + @view()
+}
+
+pub fn Game.answer(edit self, line: Str) -> List<Text> uses nothing {
+  @obey(command.parse(line) else return []) catch problem {
+    match problem {
+      Mistake(mistake) => [mistake.message]
+      Refusal(refusal) => [refusal.message]
+    }
+  }
+}
+
+fn Game.obey(edit self, order: Command) -> List<Text> {
+  match order {
+    :add_board(plank) => @attempts[@current].add(plank)
+    :move_board(number, plank) => @attempts[@current].move(number, plank)
+    :remove_board(number) => @attempts[@current].remove(number)
+    :clear => @attempts[@current].clear()
+    :look => {}
+    :choose_mountain(number) => {
+      if not (1 <= number <= puzzles.size) { return ["The mountains are 1 to {puzzles.size}."] }
+      @current = number - 1
+    }
+    :next_mountain => {
+      if @current + 1 == puzzles.size { return ["This is the last mountain."] }
+      @current += 1
+    }
+    :drop => return @drop_orange()
+    :ticks => return report.ticks(@attempts[@current].last_fall else return ["Type drop first."])
+    :hint => return [hint(puzzles[@current].solution, @attempts[@current].boards)]
+    :list_mountains => return @mountain_list()
+    :help => return help()
+    :quit => {
+      @is_over = true
+      return []
+    }
+  }
+
+  @view()
+}
+
+// The last drop's trail stays in the picture while boards are moved, as something to aim by.
+fn Game.view(self) -> List<Text> {
+  here = @attempts[@current]
+  var lines: List<Text> = [
+    "Mountain {@current + 1} of {puzzles.size}: {here.mountain.name}",
+    puzzles[@current].story,
+  ]
+
+  lines += picture.draw(here.mountain, here.boards, here.last_fall)
+  if here.last_fall is not none { lines.push("The last drop: {picture.legend}") }
+  lines.push("Boards: {here.boards.size} of {here.mountain.max_boards} in use.")
+  for index, plank in here.boards {
+    lines.push("  {index + 1}: column {plank.column}, row {plank.row}, angle {plank.angle}")
+  }
+
+  lines
+}
+
+fn Game.drop_orange(edit self) -> List<Text> {
+  traced = @attempts[@current].drop_orange()
+  here = @attempts[@current]
+  var lines = picture.draw(here.mountain, here.boards, traced)
+  lines.push("This drop: {picture.legend}")
+  lines += report.story(here.mountain, here.boards, traced)
+  if traced.ending == :caught { lines.push(@what_comes_next()) }
+  lines
+}
+
+fn Game.what_comes_next(self) -> Text {
+  unwon = @attempts.find_where(each_attempt => each_attempt.fewest_bruises is none)
+    else return "You've won every mountain. The child peels the orange, and gives you half."
+
+  if unwon == @current + 1 { "Type next to go on." } else { "Type mountain {unwon + 1} to go on." }
+}
+
+fn Game.mountain_list(self) -> List<Text> {
+  List.filled_by(@attempts.size, index => {
+    entry = @attempts[index]
+    marker = if index == @current { ">" } else { " " }
+    allowance = entry.mountain.max_boards.with_noun("board", "boards")
+    best = match entry.fewest_bruises {
+      none => "not won yet"
+      some(bruises) => "won with {bruises.with_noun("bruise", "bruises")}"
+    }
+
+    "{marker} {index + 1}  {entry.mountain.name.pad_end(15)}{allowance.pad_end(10)}{best}"
+  })
+}
+
+// Leads to the solution a command at a time, starting with the boards that aren't part of it.
+fn hint(solution: [Board], boards: [Board]) -> Text {
+  for index, plank in boards {
+    if not solution.has(plank) or boards[..index].has(plank) {
+      return "The layout that I know doesn't use your board {index + 1}. Try: remove {index + 1}"
+    }
+  }
+
+  missing = solution.first_where(plank => not boards.has(plank)) else return "Try: drop"
+  "Try: board {missing.column} {missing.row} {missing.angle}"
+}
+
+const commands = """
+  board COLUMN ROW ANGLE        set a board, with its middle at that place
+  move NUMBER COLUMN ROW ANGLE  move a board
+  remove NUMBER                 take a board away
+  clear                         take them all away
+  drop                          let the orange go
+  ticks                         list the last drop's positions and speeds
+  look                          show the mountain again
+  hint                          suggest a step toward a win
+  mountains                     list the mountains and your best drops
+  mountain NUMBER, next         go to another mountain
+  help, quit
+
+  A board is six columns long, and its angle is a multiple of 15:
+  0 is level, 45 is /, -45 is \\ and 90 is upright.
+  """
+
+fn help() -> List<Text> {
+  var lines = commands.lines().map(line => "{line}")
+  lines.push("")
+  for zone in Zone.all {
+    state = zone.condition
+    seconds = F64(state.linger) / F64(ticks_per_second)
+    lines.push("In the {zone.name} the orange is {state.name}, and {habit(zone)}.")
+    lines.push(
+      "  It stays {state.name} for {seconds} s afterward, and a hit of {state.firmness} m/s bruises it."
+    )
+  }
+
+  lines + ["It can take {fall.max_bruises} bruises. Get it within two columns of the child to win."]
+}
+
+table habit(zone: Zone) -> Str {
+  :snow   => "bounces high"
+  :forest => "sticks to all but steep slopes"
+  :desert => "rolls"
+}
