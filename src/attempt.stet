@@ -32,6 +32,11 @@ pub fn Attempt.add(edit self, plank: Board) {
 
 // Boards are numbered from 1.
 pub fn Attempt.move(edit self, number: Int, plank: Board) {
+  claim succeeds == (1 <= number <= old @boards.size and @mountain.obstacle_to(plank) is none)
+  claim if succeeds {
+    @boards == (old @boards)[..number - 1] + [plank] + (old @boards)[number..]
+  }
+
   claim if fails { @boards == old @boards }
 
   if not (1 <= number <= @boards.size) { fail Refusal.no_such_board }
@@ -40,6 +45,11 @@ pub fn Attempt.move(edit self, number: Int, plank: Board) {
 }
 
 pub fn Attempt.remove(edit self, number: Int) {
+  claim succeeds == (1 <= number <= old @boards.size)
+  claim if succeeds {
+    @boards == (old @boards)[..number - 1] + (old @boards)[number..]
+  }
+
   claim if fails { @boards == old @boards }
 
   if not (1 <= number <= @boards.size) { fail Refusal.no_such_board }
