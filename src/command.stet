@@ -19,8 +19,8 @@ pub type Command =
 
 pub table Mistake | message: Str {
   unknown         | "I don't know that command. Type help to see them all."
-  board_usage     | "Type board COLUMN ROW ANGLE, as in: board 7 14 0"
-  move_usage      | "Type move NUMBER COLUMN ROW ANGLE, as in: move 1 7 14 0"
+  board_usage     | "Type board COLUMN ROW ANGLE, as in: board 7 14 -15"
+  move_usage      | "Type move NUMBER COLUMN ROW ANGLE, as in: move 1 7 14 -15"
   remove_usage    | "Type remove NUMBER, as in: remove 1"
   mountain_usage  | "Type mountain NUMBER, as in: mountain 2"
   bad_column      | "A column is a whole number from 0 to 71."

@@ -19,7 +19,7 @@ pub fn Game.opening(self) -> List<Text> {
   welcome: List<Text> = [
     "AN ORANGE DOWN THE MOUNTAIN",
     "An orange slips from the picnic, and a child is waiting at the bottom.",
-    "Type drop to let it go, board 7 14 0 to set a board, or help.",
+    "Type drop to let it go, board 7 14 -15 to set a board, or help.",
     "",
   ]
 
