@@ -12,3 +12,18 @@
 4. The orange bounces high when frozen, sticks when wet and rolls when warm.
 5. It keeps a condition for a while after it leaves the zone that caused it, and then loses it.
 6. Every drop ends, and I win only if the orange reaches the child without being squashed.
+
+## Other rules
+- A column is one meter wide and a row is two meters tall. Rows count upward from 0.
+- The orange is a point, so it can roll through any gap under a board. It slips off the ledge at 2 m/s, already frozen.
+- A zone is a range of columns, and includes the air above it.
+- Boards and the ground give the same bounce. Only the orange's condition changes it.
+- A wet orange sticks to slopes of up to 45 degrees, and slides down one of 60 or more.
+- Only the speed at right angles to a surface bruises. A hit at twice the bruising speed leaves two bruises, and so on.
+- The child catches the orange at any speed, if a tick or a bounce leaves it within two meters to either side and at most three meters up. A fourth bruise there still squashes it.
+- A drop is lost if the orange leaves either side of the picture, stays in one spot and one condition for three seconds, or is still going after two minutes.
+- A board is six meters long, and its angle is a multiple of 15 degrees. Boards may cross each other, be partly buried or stick out of the picture. One can't be wholly buried, or go through the picnic.
+- Removing a board renumbers the ones after it.
+- Any mountain can be played at any time. Each keeps its boards and best drop until the program ends, and nothing is saved.
+- The last drop's trail stays in the picture while boards are changed.
+- A line that can't be obeyed gets a reason on standard output, and changes nothing. `quit` or the end of the input exits with 0.
