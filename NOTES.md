@@ -20,6 +20,7 @@
 - Boards and the ground give the same bounce. Only the orange's condition changes it.
 - A wet orange sticks to slopes of up to 45 degrees, and slides down one of 60 or more.
 - Only the speed at right angles to a surface bruises. A hit at twice the bruising speed leaves two bruises, and so on.
+- An orange that hits something eight times in one tick is wedged, and stops dead. It may then slide or roll on from rest.
 - The child catches the orange at any speed, if a tick or a bounce leaves it within two meters to either side and at most three meters up. A fourth bruise there still squashes it.
 - A drop is lost if the orange leaves either side of the picture, stays in one spot and one condition for three seconds, or is still going after two minutes.
 - A board is six meters long, and its angle is a multiple of 15 degrees. Boards may cross each other, be partly buried or stick out of the picture. One can't be wholly buried, or go through the picnic.

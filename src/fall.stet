@@ -12,8 +12,9 @@ pub const max_ticks = 120 * ticks_per_second
 const gravity = 10 * meter_per_second / ticks_per_second
 const slip = Vector { x: 2 * meter_per_second, y: 0 }
 
-// An orange that's wedged in a corner could bounce without end in one tick.
-const max_moves_per_tick = 4
+// An orange that's wedged in a corner could bounce without end in one tick, so it stops dead after
+// this many hits. If it kept its speed, gravity would add to that while it lay still.
+const max_hits_per_tick = 8
 
 // The least speed at which a moving orange leaves a surface, so that rounding can't turn it back
 // in.
@@ -137,11 +138,12 @@ fn Orange.pass_tick(edit self, mountain: Mountain, boards: [Board]) {
   @velocity.y -= gravity
 
   var time_left = whole
-  for _ in 0..max_moves_per_tick {
+  for count in 1..=max_hits_per_tick {
     contact = @trail.advance(@velocity.scaled(time_left, whole)) else break
     @bounce_off(@trail.walls[contact.wall], boards.get(contact.wall))
     time_left -= time_left * contact.part / whole
     if @sudden_ending(mountain) is not none { break }
+    if count == max_hits_per_tick { @velocity = Vector { x: 0, y: 0 } }
   }
 
   drift = @trail.position().minus(@resting_place)

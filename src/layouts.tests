@@ -1,0 +1,92 @@
+// Rules for whole falls, tried on generated layouts of the game's own mountains.
+import ./board { Board }
+import ./fall { Fall }
+import ./geometry { Segment, Vector, meter }
+import ./mountain { Mountain }
+import ./puzzles { puzzles }
+
+fn plank(column: Int, row: Int, angle: Int) -> Board { Board { column, row, angle } }
+
+// A board somewhere near the orange's path, since one anywhere else would change nothing.
+type Choice {
+  when: u8,
+  across: Int where -3 <= it <= 3,
+  up: Int where -1 <= it <= 1,
+  notch: Int where -6 <= it <= 6,
+}
+
+fn layout(land: Mountain, choices: [Choice]) -> List<Board> {
+  var boards = List<Board>()
+  for choice in choices {
+    snapshots = fall.trace(land, boards).snapshots
+    near = snapshots[Int(choice.when) % snapshots.size].position
+    column = board.Column.of(board.column_of(near) + choice.across) else continue
+    row = board.Row.of(board.row_of(near) + choice.up) else continue
+    candidate = plank(column, row, 15 * choice.notch)
+    if land.obstacle_to(candidate) is none { boards.push(candidate) }
+  }
+
+  boards
+}
+
+// Works in floats, and shares nothing with the code that it checks.
+fn crosses(from: Vector, to: Vector, line: Segment) -> Bool {
+  (dx, dy) = (F64(to.x - from.x), F64(to.y - from.y))
+  (ex, ey) = (F64(line.to.x - line.from.x), F64(line.to.y - line.from.y))
+  (gx, gy) = (F64(line.from.x - from.x), F64(line.from.y - from.y))
+  determinant = dx * ey - dy * ex
+  determinant != 0.0
+    and 0.0 <= (gx * ey - gy * ex) / determinant <= 1.0
+    and 0.0 <= (gx * dy - gy * dx) / determinant <= 1.0
+}
+
+test "any layout gives a believable fall" (which: u8, choices: [Choice; 3]) {
+  land = puzzles[Int(which) % puzzles.size].mountain
+  expect_believable(land, layout(land, choices))
+}
+
+test "an orange that's wedged between a board and a cliff shows no speed" {
+  boards = [plank(40, 11, 75), plank(15, 16, -45)]
+  expect_believable(puzzles[1].mountain, boards)
+  expect fall.trace(puzzles[1].mountain, boards).last.velocity == Vector { x: 0, y: 0 }
+}
+
+test "an orange in a narrow crack doesn't gather speed while it lies there" {
+  expect_believable(puzzles[3].mountain, [plank(40, 3, -45), plank(46, 4, -90)])
+}
+
+fn expect_believable(land: Mountain, boards: [Board]) {
+  traced = fall.trace(land, boards)
+  expect_no_speed_while_lying_still(traced)
+  expect traced == fall.trace(land, boards.reversed())
+  expect traced.ending != :out_of_time
+  expect traced.bruises == traced.hits.sum(hit => hit.bruises)
+
+  for i in 1..traced.path.size {
+    expect not boards.any(piece => crosses(traced.path[i - 1], traced.path[i], piece.line()))
+  }
+
+  for snapshot in traced.snapshots {
+    expect traced.path.has(snapshot.position)
+
+    // It slips off at 2 m/s, which is enough to climb 20 cm.
+    expect snapshot.position.y <= land.start().y + meter / 5
+    if 0 <= snapshot.position.x < 72 * meter { expect not land.is_underground(snapshot.position) }
+  }
+
+  // It doesn't stop in midair.
+  if traced.ending == :stopped {
+    expect traced.hits.any(hit => hit.before.tick > traced.last.tick - 10)
+  }
+}
+
+// Five snapshots are enough to tell lying still from the top of a hop, or a ricochet in a corner.
+fn expect_no_speed_while_lying_still(traced: Fall) {
+  for i in 2..traced.snapshots.size - 2 {
+    here = traced.snapshots[i]
+    around = traced.snapshots[i - 2..i + 3]
+    if around.all(other => other.position.minus(here.position).length() <= meter / 1000) {
+      expect here.velocity.length() <= 50  // A tenth of a meter a second.
+    }
+  }
+}
