@@ -25,6 +25,10 @@ const lift = 5
 const stopping_distance = meter / 20
 const stopping_ticks = 3 * ticks_per_second
 
+// On the very border of two zones, each condition can nudge it into the other zone without end. So
+// it has also stopped after this long near one spot, whatever its condition.
+const border_stopping_ticks = 10 * ticks_per_second
+
 pub type Ending = caught | squashed | stopped | left_the_mountain | out_of_time
 
 pub data Snapshot { tick: Int, position: Vector, velocity: Vector, condition: Condition }
@@ -85,13 +89,22 @@ fn trace_in_order(mountain: Mountain, boards: [Board]) -> Fall {
   }
 }
 
+// For how many ticks the orange has stayed near a spot.
+data Rest { spot: Vector, ticks: Size = 0 }
+
+fn Rest.after_tick_at(self, position: Vector) -> Rest {
+  drift = position.minus(@spot)
+  if max(drift.x.abs(), drift.y.abs()) > stopping_distance { return Rest { spot: position } }
+  Rest { spot: @spot, ticks: @ticks + 1 }
+}
+
 // The trail's walls are the boards, in order, and then the ground.
 type Orange {
   trail: Trail,
   velocity: Vector,
   peel: Peel,
-  resting_place: Vector,
-  ticks_at_rest: Int = 0,
+  rest: Rest,
+  rest_in_condition: Rest,
   tick: Int = 0,
   bruises: Int = 0,
   hits: List<Hit> = [],
@@ -103,7 +116,8 @@ fn Orange.new(mountain: Mountain, boards: [Board]) -> Orange {
     trail: Trail.new(boards.map(plank => plank.line()) + mountain.slopes(), start),
     velocity: slip,
     peel: Peel { condition: mountain.zone_at(start.x).condition },
-    resting_place: start,
+    rest: Rest { spot: start },
+    rest_in_condition: Rest { spot: start },
   }
 }
 
@@ -126,7 +140,8 @@ fn Orange.sudden_ending(self, mountain: Mountain) -> Ending? {
 
 fn Orange.ending(self, mountain: Mountain) -> Ending? {
   if @sudden_ending(mountain) is some(ending) { return ending }
-  if @ticks_at_rest >= stopping_ticks { return :stopped }
+  if @rest_in_condition.ticks >= stopping_ticks { return :stopped }
+  if @rest.ticks >= border_stopping_ticks { return :stopped }
   if @tick >= max_ticks { return :out_of_time }
   none
 }
@@ -146,12 +161,11 @@ fn Orange.pass_tick(edit self, mountain: Mountain, boards: [Board]) {
     if count == max_hits_per_tick { @velocity = Vector { x: 0, y: 0 } }
   }
 
-  drift = @trail.position().minus(@resting_place)
-  if @peel.condition != earlier_condition or max(drift.x.abs(), drift.y.abs()) > stopping_distance {
-    @resting_place = @trail.position()
-    @ticks_at_rest = 0
+  @rest = @rest.after_tick_at(@trail.position())
+  @rest_in_condition = if @peel.condition == earlier_condition {
+    @rest_in_condition.after_tick_at(@trail.position())
   } else {
-    @ticks_at_rest += 1
+    Rest { spot: @trail.position() }
   }
 }
 

@@ -55,6 +55,15 @@ test "an orange in a narrow crack doesn't gather speed while it lies there" {
   expect_believable(puzzles[3].mountain, [plank(40, 3, -45), plank(46, 4, -90)])
 }
 
+test "an orange that lies on the border of two zones, turning wet and warm by turns, stops" {
+  boards = [plank(30, 11, -45), plank(18, 14, -60), plank(21, 14, 60)]
+  expect_believable(puzzles[4].mountain, boards)
+
+  traced = fall.trace(puzzles[4].mountain, boards)
+  expect traced.ending == :stopped and traced.last.tick < 20 * 20
+  expect traced.snapshots.last_items(61).any(at => at.condition != traced.last.condition)
+}
+
 fn expect_believable(land: Mountain, boards: [Board]) {
   traced = fall.trace(land, boards)
   expect_no_speed_while_lying_still(traced)
