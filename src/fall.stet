@@ -1,8 +1,10 @@
 // Traces a fall, one tick at a time.
 import ./board { Board, column_width, columns }
-import ./condition { Condition, Peel, Split, meter_per_second, ticks_per_second }
+import ./condition { Peel, meter_per_second, ticks_per_second }
 import ./geometry { Segment, Vector, meter }
+import ./hit { Hit }
 import ./mountain { Mountain }
+import ./snapshot { Snapshot }
 import ./trail { Trail, stays_clear, whole }
 
 pub const max_bruises = 3
@@ -16,10 +18,6 @@ const slip = Vector { x: 2 * meter_per_second, y: 0 }
 // this many hits. If it kept its speed, gravity would add to that while it lay still.
 const max_hits_per_tick = 8
 
-// The least speed at which a moving orange leaves a surface, so that rounding can't turn it back
-// in.
-const lift = 5
-
 // The orange has stopped once it has stayed near one spot, in one condition, for longer than any
 // condition lingers. Until then it might dry or thaw, and move on.
 const stopping_distance = meter / 20
@@ -30,11 +28,6 @@ const stopping_ticks = 3 * ticks_per_second
 const border_stopping_ticks = 10 * ticks_per_second
 
 pub type Ending = caught | squashed | stopped | left_the_mountain | out_of_time
-
-pub data Snapshot { tick: Int, position: Vector, velocity: Vector, condition: Condition }
-
-// A touch of a board, or of the ground if `board` is none. `speed` is at right angles to it.
-pub data Hit { before: Snapshot, board: Board?, speed: Int, bruises: Int }
 
 // There's a snapshot of the start, and one for each tick.
 pub data Fall {
@@ -52,6 +45,10 @@ pub fn trace(mountain: Mountain, boards: [Board]) -> Fall uses nothing {
   claim every plank in boards { stays_clear(result.path, plank.line()) }
   claim every slope in mountain.slopes() { stays_clear(result.path, slope) }
 
+  // Every bruise comes from a hit, and every hit is on one of these boards or on the ground.
+  claim result.bruises == result.hits.sum(touch => touch.bruises)
+  claim every touch in result.hits { is_on_a_wall(touch, boards, mountain.slopes()) }
+
   // A win is an orange that's in the child's reach and isn't squashed.
   claim (result.ending == :caught)
     == (result.bruises <= 3 and mountain.is_in_reach(result.last.position))
@@ -60,6 +57,11 @@ pub fn trace(mountain: Mountain, boards: [Board]) -> Fall uses nothing {
 
   // A tie between two boards goes to the earlier, which mustn't depend on which was set first.
   trace_in_order(mountain, boards.sorted())
+}
+
+spec fn is_on_a_wall(touch: Hit, boards: [Board], slopes: [Segment]) -> Bool {
+  plank = touch.board else return slopes.has(touch.wall)
+  boards.has(plank) and touch.wall == plank.line()
 }
 
 pub proof fn order_is_ignored(mountain: Mountain, some_order: [Board], other_order: [Board]) {
@@ -72,9 +74,13 @@ pub proof fn order_is_ignored(mountain: Mountain, some_order: [Board], other_ord
 }
 
 fn trace_in_order(mountain: Mountain, boards: [Board]) -> Fall {
+  claim every touch in result.hits { is_on_a_wall(touch, boards, mountain.slopes()) }
+
   var orange = Orange.new(mountain, boards)
   var snapshots: List<Snapshot> = [orange.snapshot()]
   while orange.ending(mountain) is none {
+    invariant every touch in orange.hits { is_among(touch, orange.trail.walls, boards) }
+
     orange.pass_tick(mountain, boards)
     snapshots.push(orange.snapshot())
   }
@@ -109,6 +115,7 @@ type Orange {
   bruises: Int = 0,
   hits: List<Hit> = [],
 }
+  claim @bruises == @hits.sum(touch => touch.bruises)
 
 fn Orange.new(mountain: Mountain, boards: [Board]) -> Orange {
   start = mountain.start()
@@ -147,6 +154,11 @@ fn Orange.ending(self, mountain: Mountain) -> Ending? {
 }
 
 fn Orange.pass_tick(edit self, mountain: Mountain, boards: [Board]) {
+  claim @trail.walls == old @trail.walls
+  claim every touch in @hits {
+    (old @hits).has(touch) or is_among(touch, @trail.walls, boards)
+  }
+
   @tick += 1
   earlier_condition = @peel.condition
   @peel = @peel.after_tick_in(mountain.zone_at(@trail.position().x))
@@ -170,29 +182,12 @@ fn Orange.pass_tick(edit self, mountain: Mountain, boards: [Board]) {
 }
 
 fn Orange.bounce_off(edit self, wall: Segment, plank: Board?) {
-  (outward, along) = axes(wall, @trail.position(), @velocity)
-  length = along.length()
-  hit = Split {
-    across: max(-@velocity.dot(outward) / length, 0),  // A rounded move can graze a wall.
-    along: @velocity.dot(along) / length,
-  }
-
-  bruises = @peel.condition.bruises_from(hit)
-  @hits.push(Hit { before: @snapshot(), board: plank, speed: hit.across, bruises })
-  @bruises += bruises
-
-  rebound = @peel.condition.rebound(hit)
-  across = if rebound.along == 0 { rebound.across } else { max(rebound.across, lift) }
-  @velocity = outward.scaled(across, length).plus(along.scaled(rebound.along, length))
+  touch = Hit.new(@snapshot(), wall, plank)
+  @hits.push(touch)
+  @bruises += touch.bruises
+  @velocity = touch.after
 }
 
-// The directions out of a wall toward the orange, and along the wall. Both are as long as the wall.
-fn axes(wall: Segment, position: Vector, velocity: Vector) -> (Vector, Vector) {
-  span = wall.to.minus(wall.from)
-  left = Vector { x: -span.y, y: span.x }
-  side = wall.side(position)
-  if side != 0 { return (left.scaled(side.sign(), 1), span) }
-
-  // The orange is in line with the wall, so it has run into the tip.
-  (span.scaled(if velocity.dot(span) > 0 { -1 } else { 1 }, 1), left)
+spec fn is_among(touch: Hit, walls: [Segment], boards: [Board]) -> Bool {
+  any i in 0..walls.size { touch.wall == walls[i] and touch.board == boards.get(i) }
 }

@@ -1,9 +1,11 @@
 // Tells the story of a fall in words.
 import ./board { Board, column_of, row_of }
 import ./condition { meter_per_second, ticks_per_second }
-import ./fall { Fall, Hit, Snapshot }
+import ./fall { Fall }
 import ./geometry { meter }
+import ./hit { Hit }
 import ./mountain { Mountain }
+import ./snapshot { Snapshot }
 
 // What happened on the way down, and then the bruises, the condition and the landing place.
 pub fn story(mountain: Mountain, boards: [Board], traced: Fall) -> List<Text> {

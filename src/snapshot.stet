@@ -1,0 +1,5 @@
+// The orange at one moment of a fall.
+import ./condition { Condition }
+import ./geometry { Vector }
+
+pub data Snapshot { tick: Int, position: Vector, velocity: Vector, condition: Condition }
