@@ -14,8 +14,14 @@ pub fn Vector.minus(self, other: Vector) -> Vector { Vector { x: @x - other.x, y
 // Multiplies by a fraction, and rounds to the nearest whole numbers.
 pub fn Vector.scaled(self, numerator: Int, denominator: Int) -> Vector {
   require denominator > 0
+  claim is_nearest(result.x, @x * numerator, denominator)
+  claim is_nearest(result.y, @y * numerator, denominator)
 
   Vector { x: nearest(@x * numerator, denominator), y: nearest(@y * numerator, denominator) }
+}
+
+pub spec fn is_nearest(rounded: Int, numerator: Int, denominator: Int) -> Bool {
+  -denominator <= 2 * (rounded * denominator - numerator) <= denominator
 }
 
 fn nearest(numerator: Int, denominator: Int) -> Int {

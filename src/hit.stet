@@ -1,8 +1,10 @@
 // One touch of a wall, which is a board or a stretch of ground. Only this module can make a Hit, so
 // its claims cover every hit of every fall.
+part proofs/hit
+
 import ./board { Board }
 import ./condition { Condition, Split }
-import ./geometry { Segment, Vector }
+import ./geometry { Segment, Vector, is_nearest, meter }
 import ./snapshot { Snapshot }
 
 // The least speed at which a moving orange leaves a surface, so that rounding can't turn it back
@@ -21,6 +23,9 @@ pub type Hit {
 }
   claim @speed >= 0 and @bruises == @speed / bruising_speed(@before.condition)
   claim is_head_on_speed(@speed, @before.velocity, facing(@wall, @before))
+  claim leaves_the_wall(@after, facing(@wall, @before))
+  claim suits_its_condition(@before, @speed, @after, facing(@wall, @before))
+  claim gains_no_speed(@before.velocity, @after)
 
 // These are 15, 12 and 8 meters a second.
 spec fn bruising_speed(state: Condition) -> Int {
@@ -37,6 +42,8 @@ spec fn bruising_speed(state: Condition) -> Int {
 spec data Direction { x: Int, y: Int }
 
 spec fn Direction.dot(self, vector: Vector) -> Int { @x * vector.x + @y * vector.y }
+
+spec fn Direction.turned(self) -> Direction { Direction { x: @y, y: -@x } }
 
 // The direction out of a wall toward the orange, as long as the wall. It's at right angles to the
 // wall, unless the orange is in line with it. Then it runs back along the wall, against the orange.
@@ -61,7 +68,51 @@ spec fn is_head_on_speed(speed: Int, velocity: Vector, outward: Direction) -> Bo
   }
 }
 
+spec fn leaves_the_wall(after: Vector, outward: Direction) -> Bool {
+  opaque
+  outward.dot(after) >= 0
+}
+
+// Condition.rebound's rules, for real velocities at a wall of any angle. Each speed here is
+// multiplied by the wall's length.
+spec fn suits_its_condition(
+  before: Snapshot,
+  speed: Int,
+  after: Vector,
+  outward: Direction,
+) -> Bool {
+  opaque
+  into = max(-outward.dot(before.velocity), 0)
+  out = outward.dot(after)
+  along_before = size_of(outward.turned().dot(before.velocity))
+  along_after = onward_part(outward.turned(), before.velocity, after)
+  rounding = 8 * (size_of(outward.x) + size_of(outward.y))  // Under 2.5 cm a second.
+  if along_after < -rounding { return false }  // No hit turns the orange round along the wall.
+
+  match before.condition {
+    :frozen => if speed >= 2000 { 10 * out >= 7 * into }
+    :wet => out <= rounding and if along_before <= into { after.x == 0 and after.y == 0 }
+    :warm => 4 * (out - rounding) <= into and 20 * (along_before - along_after - rounding) <= into
+  }
+}
+
+// The part of `after` in this direction or its opposite, whichever `before` was going in.
+spec fn onward_part(direction: Direction, before: Vector, after: Vector) -> Int {
+  if direction.dot(before) < 0 { -direction.dot(after) } else { direction.dot(after) }
+}
+
+// Rounding can add a thousandth to the speed, and a tenth of a meter a second.
+spec fn gains_no_speed(before: Vector, after: Vector) -> Bool {
+  opaque
+  1000 * (squared(after.x, after.y) - 50 * 50) <= 1002 * squared(before.x, before.y)
+}
+
+spec fn size_of(n: Int) -> Int { max(n, -n) }
+
+spec fn squared(x: Int, y: Int) -> Int { x * x + y * y }
+
 pub fn Hit.new(before: Snapshot, wall: Segment, plank: Board?) -> Hit {
+  require wall.to.minus(wall.from).length() >= meter
   claim result.before == before and result.wall == wall and result.board == plank
 
   (outward, along) = axes(wall, before.position, before.velocity)
@@ -73,16 +124,19 @@ pub fn Hit.new(before: Snapshot, wall: Segment, plank: Board?) -> Hit {
 
   rebound = before.condition.rebound(impact)
   across = if rebound.along == 0 { rebound.across } else { max(rebound.across, lift) }
-  prove facing(wall, before) == Direction { x: outward.x, y: outward.y }
-  prove facing(wall, before).has_length(length)
-  Hit {
-    before,
-    board: plank,
-    wall,
-    speed: impact.across,
-    bruises: before.condition.bruises_from(impact),
-    after: outward.scaled(across, length).plus(along.scaled(rebound.along, length)),
-  }
+  bounce = outward.scaled(across, length)
+  slide = along.scaled(rebound.along, length)
+  after = bounce.plus(slide)
+
+  spec out = Direction { x: outward.x, y: outward.y }
+  spec side = Direction { x: along.x, y: along.y }
+  prove facing(wall, before) == out
+  prove are_axes(out, side, length)
+  proof joined_well(out, side, length, across, rebound.along, bounce, slide, after)
+  proof split_well(out, side, length, before.velocity, impact)
+  proof obeys_rules(out, side, length, before, impact, across, rebound.along, after)
+  bruises = before.condition.bruises_from(impact)
+  Hit { before, board: plank, wall, speed: impact.across, bruises, after }
 }
 
 // The directions out of a wall toward the orange, and along the wall. Both are as long as the wall.
