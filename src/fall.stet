@@ -30,14 +30,23 @@ const border_stopping_ticks = 10 * ticks_per_second
 pub type Ending = caught | squashed | stopped | left_the_mountain | out_of_time
 
 // There's a snapshot of the start, and one for each tick.
-pub data Fall {
-  ending: Ending,
-  bruises: Int,
-  last: Snapshot,
-  snapshots: List<Snapshot>,
-  hits: List<Hit>,
-  path: List<Vector>,
+pub type Fall {
+  pub readonly ending: Ending,
+  pub readonly bruises: Int,
+  pub readonly last: Snapshot,
+  pub readonly snapshots: List<Snapshot>,
+  pub readonly hits: List<Hit>,
+  pub readonly path: List<Vector>,
 }
+  // The snapshots, which are what the player is shown, follow the path in order from end to end.
+  claim follows_path(@snapshots, @path)
+  claim @snapshots.last() == @last and @last.path_index == @path.size - 1
+
+  // Every bruise comes from a hit, and the fourth squashes the orange.
+  claim @bruises == @hits.sum(touch => touch.bruises)
+  claim (@ending == :squashed) == (@bruises > 3)
+
+Fall is Equal
 
 pub fn trace(mountain: Mountain, boards: [Board]) -> Fall uses nothing {
   // The path runs from the picnic to the landing place, and never meets a board or the ground.
@@ -45,18 +54,23 @@ pub fn trace(mountain: Mountain, boards: [Board]) -> Fall uses nothing {
   claim every plank in boards { stays_clear(result.path, plank.line()) }
   claim every slope in mountain.slopes() { stays_clear(result.path, slope) }
 
-  // Every bruise comes from a hit, and every hit is on one of these boards or on the ground.
-  claim result.bruises == result.hits.sum(touch => touch.bruises)
+  // Every hit is on one of these boards, or on the ground.
   claim every touch in result.hits { is_on_a_wall(touch, boards, mountain.slopes()) }
 
   // A win is an orange that's in the child's reach and isn't squashed.
   claim (result.ending == :caught)
     == (result.bruises <= 3 and mountain.is_in_reach(result.last.position))
-  claim (result.ending == :squashed) == (result.bruises > 3)
   claim terminates
 
   // A tie between two boards goes to the earlier, which mustn't depend on which was set first.
   trace_in_order(mountain, boards.sorted())
+}
+
+spec fn follows_path(snapshots: [Snapshot], path: [Vector]) -> Bool {
+  snapshots.size > 0
+    and snapshots[0].path_index == 0
+    and every i, at in snapshots { at.tick == i and path.get(at.path_index) == at.position }
+    and every i in 1..snapshots.size { snapshots[i - 1].path_index <= snapshots[i].path_index }
 }
 
 spec fn is_on_a_wall(touch: Hit, boards: [Board], slopes: [Segment]) -> Bool {
@@ -74,12 +88,19 @@ pub proof fn order_is_ignored(mountain: Mountain, some_order: [Board], other_ord
 }
 
 fn trace_in_order(mountain: Mountain, boards: [Board]) -> Fall {
+  claim result.path.first() == mountain.start()
+  claim every plank in boards { stays_clear(result.path, plank.line()) }
+  claim every slope in mountain.slopes() { stays_clear(result.path, slope) }
+  claim (result.ending == :caught)
+    == (result.bruises <= 3 and mountain.is_in_reach(result.last.position))
   claim every touch in result.hits { is_on_a_wall(touch, boards, mountain.slopes()) }
 
   var orange = Orange.new(mountain, boards)
   var snapshots: List<Snapshot> = [orange.snapshot()]
   while orange.ending(mountain) is none {
     invariant every touch in orange.hits { is_among(touch, orange.trail.walls, boards) }
+
+    invariant snapshots.last() == orange.snapshot() and follows_path(snapshots, orange.trail.path)
 
     orange.pass_tick(mountain, boards)
     snapshots.push(orange.snapshot())
@@ -134,6 +155,7 @@ fn Orange.snapshot(self) -> Snapshot {
     position: @trail.position(),
     velocity: @velocity,
     condition: @peel.condition,
+    path_index: @trail.path.size - 1,
   }
 }
 
@@ -154,7 +176,8 @@ fn Orange.ending(self, mountain: Mountain) -> Ending? {
 }
 
 fn Orange.pass_tick(edit self, mountain: Mountain, boards: [Board]) {
-  claim @trail.walls == old @trail.walls
+  claim @tick == old @tick + 1
+  claim @trail.walls == old @trail.walls and (old @trail.path).is_prefix_of(@trail.path)
   claim every touch in @hits {
     (old @hits).has(touch) or is_among(touch, @trail.walls, boards)
   }

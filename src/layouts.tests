@@ -75,8 +75,9 @@ fn expect_believable(land: Mountain, boards: [Board]) {
     expect not boards.any(piece => crosses(traced.path[i - 1], traced.path[i], piece.line()))
   }
 
+  expect traced.snapshots.map(snapshot => snapshot.path_index).is_sorted()
   for snapshot in traced.snapshots {
-    expect traced.path.has(snapshot.position)
+    expect traced.path[snapshot.path_index] == snapshot.position
 
     // It slips off at 2 m/s, which is enough to climb 20 cm.
     expect snapshot.position.y <= land.start().y + meter / 5

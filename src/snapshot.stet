@@ -2,4 +2,10 @@
 import ./condition { Condition }
 import ./geometry { Vector }
 
-pub data Snapshot { tick: Int, position: Vector, velocity: Vector, condition: Condition }
+pub data Snapshot {
+  tick: Int,
+  position: Vector,
+  velocity: Vector,
+  condition: Condition,
+  path_index: Size = 0,  // Which point of the fall's path it's at.
+}

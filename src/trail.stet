@@ -25,8 +25,8 @@ pub fn Trail.position(self) -> Vector { @path[@path.size - 1] }
 
 // Moves by `step`, or else to just short of the first wall in the way.
 pub fn Trail.advance(edit self, step: Vector) -> Contact? {
-  claim @walls == old @walls and @path[0] == (old @path)[0]
-  claim if result is none { @position() == (old self).position().plus(step) }
+  claim @walls == old @walls and (old @path).is_prefix_of(@path)
+  claim if result is none { @path == old @path + [(old self).position().plus(step)] }
 
   from = @position()
   move = Segment { from, to: from.plus(step) }
