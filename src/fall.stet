@@ -1,7 +1,7 @@
 // Traces a fall, one tick at a time.
 import ./board { Board, column_width, columns }
 import ./condition { Peel, meter_per_second, ticks_per_second }
-import ./geometry { Segment, Vector, meter }
+import ./geometry { Segment, Vector, is_part_of_step, meter }
 import ./hit { Hit }
 import ./mountain { Mountain }
 import ./snapshot { Snapshot }
@@ -42,6 +42,10 @@ pub type Fall {
   claim follows_path(@snapshots, @path)
   claim @snapshots.last() == @last and @last.path_index == @path.size - 1
 
+  // Only gravity and these hits change the orange's speed, and only its speed moves it.
+  claim @snapshots[0].hit_count == 0 and @last.hit_count == @hits.size
+  claim every i in 1..@snapshots.size { is_tick(@snapshots[i - 1], @snapshots[i], @hits) }
+
   // Every bruise comes from a hit, and the fourth squashes the orange.
   claim @bruises == @hits.sum(touch => touch.bruises)
   claim (@ending == :squashed) == (@bruises > 3)
@@ -73,6 +77,43 @@ spec fn follows_path(snapshots: [Snapshot], path: [Vector]) -> Bool {
     and every i in 1..snapshots.size { snapshots[i - 1].path_index <= snapshots[i].path_index }
 }
 
+spec fn is_tick(start: Snapshot, end: Snapshot, hits: [Hit]) -> Bool {
+  count = end.hit_count - start.hit_count
+  if not (0 <= count <= max_hits_per_tick and end.hit_count <= hits.size) { return false }
+
+  hits_follow_on = every i in start.hit_count..end.hit_count {
+    at = hits[i].before
+    at.tick == end.tick and at.condition == end.condition and flies_on(start, hits, i, at)
+  }
+
+  if count == 0 {
+    flies_on(start, hits, end.hit_count, end)
+      and end.position.x == start.position.x + end.velocity.x
+      and end.position.y == start.position.y + end.velocity.y
+      and end.path_index == start.path_index + 1
+  } else if count < max_hits_per_tick {
+    hits_follow_on and flies_on(start, hits, end.hit_count, end)
+  } else {
+    hits_follow_on
+      and end.position == hits[end.hit_count - 1].before.position
+      and end.velocity == Vector { x: 0, y: 0 }
+  }
+}
+
+// The orange has come to `at` from the latest of the first `count` hits, or from the start of the
+// tick if that's later. Gravity adds half a meter a second as a tick starts.
+spec fn flies_on(start: Snapshot, hits: [Hit], count: Int, at: Snapshot) -> Bool {
+  if start.hit_count < count <= hits.size {
+    latest = hits[count - 1]
+    at.velocity == latest.after
+      and is_part_of_step(latest.before.position, at.position, at.velocity)
+  } else {
+    at.velocity.x == start.velocity.x
+      and at.velocity.y == start.velocity.y - 250
+      and is_part_of_step(start.position, at.position, at.velocity)
+  }
+}
+
 spec fn is_on_a_wall(touch: Hit, boards: [Board], slopes: [Segment]) -> Bool {
   plank = touch.board else return slopes.has(touch.wall)
   boards.has(plank) and touch.wall == plank.line()
@@ -101,6 +142,8 @@ fn trace_in_order(mountain: Mountain, boards: [Board]) -> Fall {
     invariant every touch in orange.hits { is_among(touch, orange.trail.walls, boards) }
 
     invariant snapshots.last() == orange.snapshot() and follows_path(snapshots, orange.trail.path)
+
+    invariant every i in 1..snapshots.size { is_tick(snapshots[i - 1], snapshots[i], orange.hits) }
 
     orange.pass_tick(mountain, boards)
     snapshots.push(orange.snapshot())
@@ -156,6 +199,7 @@ fn Orange.snapshot(self) -> Snapshot {
     velocity: @velocity,
     condition: @peel.condition,
     path_index: @trail.path.size - 1,
+    hit_count: @hits.size,
   }
 }
 
@@ -177,6 +221,7 @@ fn Orange.ending(self, mountain: Mountain) -> Ending? {
 
 fn Orange.pass_tick(edit self, mountain: Mountain, boards: [Board]) {
   claim @tick == old @tick + 1
+  claim (old @hits).is_prefix_of(@hits) and is_tick((old self).snapshot(), @snapshot(), @hits)
   claim @trail.walls == old @trail.walls and (old @trail.path).is_prefix_of(@trail.path)
   claim every touch in @hits {
     (old @hits).has(touch) or is_among(touch, @trail.walls, boards)
@@ -185,23 +230,50 @@ fn Orange.pass_tick(edit self, mountain: Mountain, boards: [Board]) {
   @tick += 1
   earlier_condition = @peel.condition
   @peel = @peel.after_tick_in(mountain.zone_at(@trail.position().x))
-  @velocity.y -= gravity
-
-  var time_left = whole
-  for count in 1..=max_hits_per_tick {
-    contact = @trail.advance(@velocity.scaled(time_left, whole)) else break
-    @bounce_off(@trail.walls[contact.wall], boards.get(contact.wall))
-    time_left -= time_left * contact.part / whole
-    if @sudden_ending(mountain) is not none { break }
-    if count == max_hits_per_tick { @velocity = Vector { x: 0, y: 0 } }
-  }
-
+  @fly(mountain, boards)
   @rest = @rest.after_tick_at(@trail.position())
   @rest_in_condition = if @peel.condition == earlier_condition {
     @rest_in_condition.after_tick_at(@trail.position())
   } else {
     Rest { spot: @trail.position() }
   }
+}
+
+fn Orange.fly(edit self, mountain: Mountain, boards: [Board]) {
+  claim @tick == old @tick and @peel == old @peel
+  claim @rest == old @rest and @rest_in_condition == old @rest_in_condition
+  claim (old @hits).is_prefix_of(@hits) and is_tick((old self).snapshot(), @snapshot(), @hits)
+  claim @trail.walls == old @trail.walls and (old @trail.path).is_prefix_of(@trail.path)
+  claim every touch in @hits {
+    (old @hits).has(touch) or is_among(touch, @trail.walls, boards)
+  }
+
+  spec start = @snapshot()
+  @velocity.y -= gravity
+  earlier_hits = @hits.size
+  var time_left = whole
+  for count in 0..max_hits_per_tick {
+    invariant 0 <= time_left <= whole and @hits.size == start.hit_count + count
+    invariant (old @hits).is_prefix_of(@hits)
+    invariant if count == 0 {
+      time_left == whole and @trail.path == old @trail.path
+    } else {
+      @trail.position() == @hits[@hits.size - 1].before.position
+    }
+
+    invariant flies_on(start, @hits, @hits.size, @snapshot())
+    invariant every i in start.hit_count..@hits.size {
+      at = @hits[i].before
+      at.tick == @tick and at.condition == @peel.condition and flies_on(start, @hits, i, at)
+    }
+
+    contact = @trail.advance(@velocity.scaled(time_left, whole)) else break
+    @bounce_off(@trail.walls[contact.wall], boards.get(contact.wall))
+    time_left -= time_left * contact.part / whole
+    if @sudden_ending(mountain) is not none { break }
+  }
+
+  if @hits.size - earlier_hits == max_hits_per_tick { @velocity = Vector { x: 0, y: 0 } }
 }
 
 fn Orange.bounce_off(edit self, wall: Segment, plank: Board?) {

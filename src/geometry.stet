@@ -16,6 +16,8 @@ pub fn Vector.scaled(self, numerator: Int, denominator: Int) -> Vector {
   require denominator > 0
   claim is_nearest(result.x, @x * numerator, denominator)
   claim is_nearest(result.y, @y * numerator, denominator)
+  claim if 0 <= numerator <= denominator { is_part_of_step(Vector { x: 0, y: 0 }, result, self) }
+  claim if numerator == denominator { result == self }
 
   Vector { x: nearest(@x * numerator, denominator), y: nearest(@y * numerator, denominator) }
 }
@@ -32,6 +34,12 @@ pub fn Vector.dot(self, other: Vector) -> Int { @x * other.x + @y * other.y }
 
 // Rounded down.
 pub fn Vector.length(self) -> Int { @dot(self).isqrt() }
+
+// Going from one point to the other takes all or part of a step, both across and up.
+pub spec fn is_part_of_step(from: Vector, to: Vector, step: Vector) -> Bool {
+  min(step.x, 0) <= to.x - from.x <= max(step.x, 0)
+    and min(step.y, 0) <= to.y - from.y <= max(step.y, 0)
+}
 
 // A straight line that includes both of its ends: a board, a stretch of ground or a move.
 pub data Segment { from: Vector, to: Vector }

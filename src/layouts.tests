@@ -67,6 +67,8 @@ test "an orange that lies on the border of two zones, turning wet and warm by tu
 fn expect_believable(land: Mountain, boards: [Board]) {
   traced = fall.trace(land, boards)
   expect_no_speed_while_lying_still(traced)
+  expect_speeds_to_cover_the_distance(traced)
+  expect traced.hits.all(touch => distance_to(touch.wall, touch.before.position) <= 10.0)
   expect traced == fall.trace(land, boards.reversed())
   expect traced.ending != :out_of_time
   expect traced.bruises == traced.hits.sum(hit => hit.bruises)
@@ -97,6 +99,38 @@ fn expect_no_speed_while_lying_still(traced: Fall) {
     around = traced.snapshots[i - 2..i + 3]
     if around.all(other => other.position.minus(here.position).length() <= meter / 1000) {
       expect here.velocity.length() <= 50  // A tenth of a meter a second.
+    }
+  }
+}
+
+fn distance(a: Vector, b: Vector) -> F64 { F64(a.minus(b).dot(a.minus(b))).sqrt() }
+
+fn distance_to(wall: Segment, point: Vector) -> F64 {
+  span = wall.to.minus(wall.from)
+  if span.dot(point.minus(wall.from)) <= 0 { return distance(point, wall.from) }
+  if span.dot(point.minus(wall.to)) >= 0 { return distance(point, wall.to) }
+  F64(wall.side(point).abs()) / distance(wall.from, wall.to)
+}
+
+// Each tick lasts one tick: the time that isn't spent getting to its hits is spent at the speed
+// that's shown. Only being wedged, or the end of the fall, cuts a tick short.
+fn expect_speeds_to_cover_the_distance(traced: Fall) {
+  for i in 1..traced.snapshots.size - 1 {
+    (start, end) = (traced.snapshots[i - 1], traced.snapshots[i])
+    var at = start.position, time_left = 1.0, doubt = 0.0
+    for touch in traced.hits[start.hit_count..end.hit_count] {
+      time_left -= distance(at, touch.before.position) / F64(max(touch.before.velocity.length(), 1))
+      at = touch.before.position
+
+      // The orange stops a little short of a wall, which takes longer the slower it closes in.
+      doubt += 0.001 + 4.0 / F64(max(touch.speed, 1))
+    }
+
+    for (moved, speed) in [
+      (end.position.x - at.x, end.velocity.x),
+      (end.position.y - at.y, end.velocity.y),
+    ] {
+      expect (F64(moved) - F64(speed) * time_left).abs() <= 0.5 + F64(speed.abs()) * doubt
     }
   }
 }

@@ -8,4 +8,5 @@ pub data Snapshot {
   velocity: Vector,
   condition: Condition,
   path_index: Size = 0,  // Which point of the fall's path it's at.
+  hit_count: Size = 0,   // How many of the fall's hits came before it.
 }

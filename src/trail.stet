@@ -1,6 +1,6 @@
 // The orange's path among walls, which are the boards and the ground. Only this module can extend a
 // path, so its claim covers every move that the orange makes.
-import ./geometry { Segment, Vector, never_meet }
+import ./geometry { Segment, Vector, is_part_of_step, never_meet }
 
 // Parts of a move, or of a tick, are counted in these.
 pub const whole = 10_000
@@ -27,6 +27,8 @@ pub fn Trail.position(self) -> Vector { @path[@path.size - 1] }
 pub fn Trail.advance(edit self, step: Vector) -> Contact? {
   claim @walls == old @walls and (old @path).is_prefix_of(@path)
   claim if result is none { @path == old @path + [(old self).position().plus(step)] }
+  claim is_part_of_step((old self).position(), @position(), step)
+  claim if result is some(contact) { 0 <= contact.part <= whole }
 
   from = @position()
   move = Segment { from, to: from.plus(step) }
@@ -57,6 +59,8 @@ fn first_contact(walls: [Segment], move: Segment) -> Contact? {
     every wall in walls { never_meet(move, wall) }
   }
 
+  claim if result is some(contact) { 0 <= contact.part <= whole }
+
   var first: Contact? = none
   for index, wall in walls {
     if not move.touches(wall) { continue }
@@ -70,6 +74,8 @@ fn first_contact(walls: [Segment], move: Segment) -> Contact? {
 
 // How much of a move comes before a wall that it touches.
 fn part_before(wall: Segment, move: Segment) -> Int {
+  claim if move.touches(wall) { 0 <= result <= whole }
+
   before = wall.side(move.from)
   after = wall.side(move.to)
   if before != after { return whole * before / (before - after) }
