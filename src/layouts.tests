@@ -4,6 +4,7 @@ import ./fall { Fall }
 import ./geometry { Segment, Vector, meter }
 import ./mountain { Mountain }
 import ./puzzles { puzzles }
+import ./snapshot { Snapshot }
 
 fn plank(column: Int, row: Int, angle: Int) -> Board { Board { column, row, angle } }
 
@@ -66,6 +67,7 @@ test "an orange that lies on the border of two zones, turning wet and warm by tu
 
 fn expect_believable(land: Mountain, boards: [Board]) {
   traced = fall.trace(land, boards)
+  expect_no_energy_from_nowhere(traced)
   expect_no_speed_while_lying_still(traced)
   expect_speeds_to_cover_the_distance(traced)
   expect traced.hits.all(touch => distance_to(touch.wall, touch.before.position) <= 10.0)
@@ -132,5 +134,26 @@ fn expect_speeds_to_cover_the_distance(traced: Fall) {
     ] {
       expect (F64(moved) - F64(speed) * time_left).abs() <= 0.5 + F64(speed.abs()) * doubt
     }
+  }
+}
+
+// The height that the orange would reach if all of its speed went into climbing. Gravity acts a
+// whole tick at a time, so it's the speed half a tick later that keeps this constant in flight.
+fn energy(at: Snapshot) -> Int {
+  speed = at.velocity.minus(Vector { x: 0, y: 125 })
+  at.position.y + speed.dot(speed) / (2 * 250)
+}
+
+// Each tick is held to the least energy that the orange has had so far, and not just to the
+// picnic's.
+fn expect_no_energy_from_nowhere(traced: Fall) {
+  var least = energy(traced.snapshots[0])
+  for at in traced.snapshots {
+    expect at.position.y <= least + meter / 100
+
+    // A hit in the middle of a tick is off by part of that tick's gravity. The last tick can be cut
+    // short, and is then off by more.
+    if at != traced.last { expect energy(at) <= least + meter / 10 }
+    least = min(least, energy(at))
   }
 }
