@@ -21,6 +21,7 @@
 - A wet orange sticks to slopes of up to 45 degrees, and slides down one of 60 or more.
 - Only the speed at right angles to a surface bruises. A hit at twice the bruising speed leaves two bruises, and so on.
 - An orange that hits something eight times in one tick is wedged, and stops dead. It may then slide or roll on from rest.
+- The orange turns back just short of what it hits. That's under a millimeter, unless it's skimming another surface, when it can be a few centimeters.
 - The child catches the orange at any speed, if a tick or a bounce leaves it within two meters to either side and at most three meters up. A fourth bruise there still squashes it.
 - A drop is lost if the orange leaves either side of the picture, stays in one spot for three seconds in one condition or for ten in any, or is still going after two minutes. One spot is 5 cm each way.
 - A board is six meters long, and its angle is a multiple of 15 degrees. Boards may cross each other, be partly buried or stick out of the picture. One can't be wholly buried, or go through the picnic.

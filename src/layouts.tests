@@ -2,6 +2,7 @@
 import ./board { Board }
 import ./fall { Fall }
 import ./geometry { Segment, Vector, meter }
+import ./hit { Hit }
 import ./mountain { Mountain }
 import ./puzzles { puzzles }
 import ./snapshot { Snapshot }
@@ -65,12 +66,25 @@ test "an orange that lies on the border of two zones, turning wet and warm by tu
   expect traced.snapshots.last_items(61).any(at => at.condition != traced.last.condition)
 }
 
+test "an orange that skims the ground into a board turns back a few centimeters short of it" {
+  boards = [plank(31, 11, -30), plank(29, 10, 15), plank(13, 16, 60)]
+  expect_believable(puzzles[4].mountain, boards)
+
+  hits = fall.trace(puzzles[4].mountain, boards).hits
+  expect hits.all(touch => distance_to(touch.wall, touch.before.position) < 300.0)
+}
+
 fn expect_believable(land: Mountain, boards: [Board]) {
   traced = fall.trace(land, boards)
   expect_no_energy_from_nowhere(traced)
   expect_no_speed_while_lying_still(traced)
-  expect_speeds_to_cover_the_distance(traced)
-  expect traced.hits.all(touch => distance_to(touch.wall, touch.before.position) <= 10.0)
+  walls = boards.map(piece => piece.line()) + land.slopes()
+  expect_speeds_to_cover_the_distance(traced, walls)
+  for touch in traced.hits {
+    gap = distance_to(touch.wall, touch.before.position)
+    expect gap <= 10.0 or gap <= F64(touch.speed) * time_lost(touch, walls)
+  }
+
   expect traced == fall.trace(land, boards.reversed())
   expect traced.ending != :out_of_time
   expect traced.bruises == traced.hits.sum(hit => hit.bruises)
@@ -114,18 +128,30 @@ fn distance_to(wall: Segment, point: Vector) -> F64 {
   F64(wall.side(point).abs()) / distance(wall.from, wall.to)
 }
 
+// At a hit, the orange backs up along its move until it's a unit or two clear of every wall. This
+// is at most what part of a tick that takes, which is more the slower it was closing on any of
+// them.
+fn time_lost(touch: Hit, walls: [Segment]) -> F64 {
+  var closing = touch.speed
+  for wall in walls {
+    if wall == touch.wall or distance_to(wall, touch.before.position) > 2.0 { continue }
+    sideways = wall.side(wall.from.plus(touch.before.velocity)).abs()
+    closing = min(closing, sideways / wall.to.minus(wall.from).length())
+  }
+
+  4.0 / F64(max(closing, 1))
+}
+
 // Each tick lasts one tick: the time that isn't spent getting to its hits is spent at the speed
 // that's shown. Only being wedged, or the end of the fall, cuts a tick short.
-fn expect_speeds_to_cover_the_distance(traced: Fall) {
+fn expect_speeds_to_cover_the_distance(traced: Fall, walls: [Segment]) {
   for i in 1..traced.snapshots.size - 1 {
     (start, end) = (traced.snapshots[i - 1], traced.snapshots[i])
     var at = start.position, time_left = 1.0, doubt = 0.0
     for touch in traced.hits[start.hit_count..end.hit_count] {
       time_left -= distance(at, touch.before.position) / F64(max(touch.before.velocity.length(), 1))
       at = touch.before.position
-
-      // The orange stops a little short of a wall, which takes longer the slower it closes in.
-      doubt += 0.001 + 4.0 / F64(max(touch.speed, 1))
+      doubt += 0.001 + time_lost(touch, walls)
     }
 
     for (moved, speed) in [
