@@ -1,6 +1,6 @@
 // Traces a fall, one tick at a time.
 import ./board { Board, column_width, columns }
-import ./condition { Peel, meter_per_second, ticks_per_second }
+import ./condition { Peel, Zone, meter_per_second, ticks_per_second }
 import ./geometry { Segment, Vector, is_part_of_step, meter }
 import ./hit { Hit }
 import ./mountain { Mountain }
@@ -58,6 +58,9 @@ pub fn trace(mountain: Mountain, boards: [Board]) -> Fall uses nothing {
   claim every plank in boards { stays_clear(result.path, plank.line()) }
   claim every slope in mountain.slopes() { stays_clear(result.path, slope) }
 
+  // Its condition starts as the picnic's zone gives it, and follows the zones that it's in.
+  claim follows_zones(result.snapshots, mountain)
+
   // Every hit is on one of these boards, or on the ground.
   claim every touch in result.hits { is_on_a_wall(touch, boards, mountain.slopes()) }
 
@@ -114,6 +117,34 @@ spec fn flies_on(start: Snapshot, hits: [Hit], count: Int, at: Snapshot) -> Bool
   }
 }
 
+spec fn follows_zones(snapshots: [Snapshot], mountain: Mountain) -> Bool {
+  start = snapshots.first() else return false
+  start.ticks_away == 0
+    and any zone: Zone {
+      mountain.is_zone_at(start.position.x, zone) and start.condition == zone.condition
+    }
+    and every i in 1..snapshots.size { follows_zone(snapshots[i - 1], snapshots[i], mountain) }
+}
+
+// In a tick, the orange counts as being in the zone where it started that tick. The conditions
+// linger for 1.5, 2 and 1 seconds.
+spec fn follows_zone(start: Snapshot, end: Snapshot, mountain: Mountain) -> Bool {
+  linger = match start.condition {
+    :frozen => 30
+    :wet => 40
+    :warm => 20
+  }
+
+  any zone: Zone {
+    mountain.is_zone_at(start.position.x, zone)
+      and if zone.condition != start.condition and start.ticks_away < linger {
+        end.condition == start.condition and end.ticks_away == start.ticks_away + 1
+      } else {
+        end.condition == zone.condition and end.ticks_away == 0
+      }
+  }
+}
+
 spec fn is_on_a_wall(touch: Hit, boards: [Board], slopes: [Segment]) -> Bool {
   plank = touch.board else return slopes.has(touch.wall)
   boards.has(plank) and touch.wall == plank.line()
@@ -130,6 +161,7 @@ pub proof fn order_is_ignored(mountain: Mountain, some_order: [Board], other_ord
 
 fn trace_in_order(mountain: Mountain, boards: [Board]) -> Fall {
   claim result.path.first() == mountain.start()
+  claim follows_zones(result.snapshots, mountain)
   claim every plank in boards { stays_clear(result.path, plank.line()) }
   claim every slope in mountain.slopes() { stays_clear(result.path, slope) }
   claim (result.ending == :caught)
@@ -144,6 +176,8 @@ fn trace_in_order(mountain: Mountain, boards: [Board]) -> Fall {
     invariant snapshots.last() == orange.snapshot() and follows_path(snapshots, orange.trail.path)
 
     invariant every i in 1..snapshots.size { is_tick(snapshots[i - 1], snapshots[i], orange.hits) }
+
+    invariant follows_zones(snapshots, mountain)
 
     orange.pass_tick(mountain, boards)
     snapshots.push(orange.snapshot())
@@ -198,6 +232,7 @@ fn Orange.snapshot(self) -> Snapshot {
     position: @trail.position(),
     velocity: @velocity,
     condition: @peel.condition,
+    ticks_away: @peel.ticks_away,
     path_index: @trail.path.size - 1,
     hit_count: @hits.size,
   }
@@ -220,7 +255,7 @@ fn Orange.ending(self, mountain: Mountain) -> Ending? {
 }
 
 fn Orange.pass_tick(edit self, mountain: Mountain, boards: [Board]) {
-  claim @tick == old @tick + 1
+  claim @tick == old @tick + 1 and follows_zone((old self).snapshot(), @snapshot(), mountain)
   claim (old @hits).is_prefix_of(@hits) and is_tick((old self).snapshot(), @snapshot(), @hits)
   claim @trail.walls == old @trail.walls and (old @trail.path).is_prefix_of(@trail.path)
   claim every touch in @hits {

@@ -77,6 +77,7 @@ test "an orange that skims the ground into a board turns back a few centimeters 
 fn expect_believable(land: Mountain, boards: [Board]) {
   traced = fall.trace(land, boards)
   expect_no_energy_from_nowhere(traced)
+  expect_conditions_to_come_from_zones(land, traced)
   expect_no_speed_while_lying_still(traced)
   walls = boards.map(piece => piece.line()) + land.slopes()
   expect_speeds_to_cover_the_distance(traced, walls)
@@ -181,5 +182,17 @@ fn expect_no_energy_from_nowhere(traced: Fall) {
     // short, and is then off by more.
     if at != traced.last { expect energy(at) <= least + meter / 10 }
     least = min(least, energy(at))
+  }
+}
+
+// Looks back at where the orange has been, and not at its own count of the ticks.
+fn expect_conditions_to_come_from_zones(land: Mountain, traced: Fall) {
+  causes = traced.snapshots[..traced.last.tick].map(at => land.zone_at(at.position.x).condition)
+  for i in 1..traced.snapshots.size {
+    (earlier, now) = (traced.snapshots[i - 1].condition, traced.snapshots[i].condition)
+    expect causes[..i].last_items(41).has(now)
+    if now != earlier {
+      expect now == causes[i - 1] and not causes[..i].last_items(21).has(earlier)
+    }
   }
 }

@@ -43,7 +43,21 @@ fn Mountain.stretch_at(self, x: Int) -> Size {
   @ground.find_last_where(corner => corner.position().x <= x) else panic("the ground starts at 0")
 }
 
-pub fn Mountain.zone_at(self, x: Int) -> Zone { @ground[@stretch_at(x)].zone }
+pub fn Mountain.zone_at(self, x: Int) -> Zone {
+  claim @is_zone_at(x, result)
+
+  @ground[@stretch_at(x)].zone
+}
+
+// The last corner at or before x has this zone.
+pub spec fn Mountain.is_zone_at(self, x: Int, zone: Zone) -> Bool {
+  opaque
+  any i in 0..@ground.size {
+    @ground[i].zone == zone
+      and @ground[i].column * meter <= x
+      and every later in i + 1..@ground.size { x < @ground[later].column * meter }
+  }
+}
 
 pub fn Mountain.height_at(self, x: Int) -> Int {
   stretch = @stretch_at(x)
