@@ -50,6 +50,13 @@ pub type Fall {
   claim @bruises == @hits.sum(touch => touch.bruises)
   claim (@ending == :squashed) == (@bruises > 3)
 
+  // A drop is only lost in another way for a reason that the snapshots show.
+  claim if @ending == :stopped {
+    has_rested_in_condition(@snapshots, 60) or has_rested(@snapshots, 200)
+  }
+  claim if @ending == :left_the_mountain { not is_in_picture(@last) }
+  claim @last.tick <= 2400 and if @ending == :out_of_time { @last.tick == 2400 }
+
 Fall is Equal
 
 pub fn trace(mountain: Mountain, boards: [Board]) -> Fall uses nothing {
@@ -67,6 +74,12 @@ pub fn trace(mountain: Mountain, boards: [Board]) -> Fall uses nothing {
   // A win is an orange that's in the child's reach and isn't squashed.
   claim (result.ending == :caught)
     == (result.bruises <= 3 and mountain.is_in_reach(result.last.position))
+
+  // The fall ends with the first tick that leaves the orange in reach, or out of the picture.
+  claim every at in result.snapshots[..result.last.tick] {
+    is_in_picture(at) and not mountain.is_in_reach(at.position)
+  }
+
   claim terminates
 
   // A tie between two boards goes to the earlier, which mustn't depend on which was set first.
@@ -145,6 +158,26 @@ spec fn follows_zone(start: Snapshot, end: Snapshot, mountain: Mountain) -> Bool
   }
 }
 
+spec fn is_in_picture(at: Snapshot) -> Bool { 0 <= at.position.x < 72 * meter }
+
+// For this many ticks, the orange has stayed within 5 cm each way of where it was before them.
+spec fn has_rested(snapshots: [Snapshot], ticks: Int) -> Bool {
+  first = snapshots.size - 1 - ticks
+  0 <= first < snapshots.size and every i in first..snapshots.size {
+    is_near(snapshots[i].position, snapshots[first].position)
+  }
+}
+
+spec fn has_rested_in_condition(snapshots: [Snapshot], ticks: Int) -> Bool {
+  first = snapshots.size - 1 - ticks
+  has_rested(snapshots, ticks)
+    and every i in first..snapshots.size { snapshots[i].condition == snapshots[first].condition }
+}
+
+spec fn is_near(a: Vector, b: Vector) -> Bool {
+  -500 <= a.x - b.x <= 500 and -500 <= a.y - b.y <= 500
+}
+
 spec fn is_on_a_wall(touch: Hit, boards: [Board], slopes: [Segment]) -> Bool {
   plank = touch.board else return slopes.has(touch.wall)
   boards.has(plank) and touch.wall == plank.line()
@@ -162,6 +195,10 @@ pub proof fn order_is_ignored(mountain: Mountain, some_order: [Board], other_ord
 fn trace_in_order(mountain: Mountain, boards: [Board]) -> Fall {
   claim result.path.first() == mountain.start()
   claim follows_zones(result.snapshots, mountain)
+  claim every at in result.snapshots[..result.last.tick] {
+    is_in_picture(at) and not mountain.is_in_reach(at.position)
+  }
+
   claim every plank in boards { stays_clear(result.path, plank.line()) }
   claim every slope in mountain.slopes() { stays_clear(result.path, slope) }
   claim (result.ending == :caught)
@@ -178,6 +215,18 @@ fn trace_in_order(mountain: Mountain, boards: [Board]) -> Fall {
     invariant every i in 1..snapshots.size { is_tick(snapshots[i - 1], snapshots[i], orange.hits) }
 
     invariant follows_zones(snapshots, mountain)
+
+    invariant orange.tick <= 2400
+      and orange.rest.ticks <= 200
+      and orange.rest_in_condition.ticks <= 60
+    invariant has_rested(snapshots, orange.rest.ticks)
+    invariant snapshots[orange.tick - orange.rest.ticks].position == orange.rest.spot
+    invariant has_rested_in_condition(snapshots, orange.rest_in_condition.ticks)
+    invariant snapshots[orange.tick - orange.rest_in_condition.ticks].position
+      == orange.rest_in_condition.spot
+    invariant every i in 0..orange.tick {
+      is_in_picture(snapshots[i]) and not mountain.is_in_reach(snapshots[i].position)
+    }
 
     orange.pass_tick(mountain, boards)
     snapshots.push(orange.snapshot())
@@ -261,6 +310,14 @@ fn Orange.pass_tick(edit self, mountain: Mountain, boards: [Board]) {
   claim every touch in @hits {
     (old @hits).has(touch) or is_among(touch, @trail.walls, boards)
   }
+
+  claim @rest == (old @rest).after_tick_at(@trail.position())
+  claim @rest_in_condition
+    == if @peel.condition == old @peel.condition {
+      (old @rest_in_condition).after_tick_at(@trail.position())
+    } else {
+      Rest { spot: @trail.position() }
+    }
 
   @tick += 1
   earlier_condition = @peel.condition

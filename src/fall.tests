@@ -102,3 +102,22 @@ test "an orange that rocks across the border of two zones stops" {
   fall = trace(Mountain { ..hillside(), ground }, [plank(5, 4, -15), plank(8, 4, 15)])
   expect fall.ending == :stopped and (fall.last.position.x - 7 * meter).abs() < meter / 100
 }
+
+test "a stuck orange has stopped after exactly three seconds" {
+  fall = trace(cliff(:forest, 2), [])
+  expect fall.ending == :stopped and fall.last.tick == fall.hits[0].before.tick + 60
+}
+
+test "an orange that changes condition where it lies gets three more seconds" {
+  ground = [
+    corner(0, 3, :forest),
+    corner(4, 3, :forest),
+    corner(4, 1, :forest),
+    corner(6, 1, :desert),
+    corner(72, 1, :desert),
+  ]
+  fall = trace(Mountain { ..hillside(), ground }, [])
+  dried = fall.snapshots.first_where(snapshot => snapshot.condition == :warm) else never
+  expect fall.hits[0].before.position == dried.position and dried.position == fall.last.position
+  expect fall.ending == :stopped and fall.last.tick == dried.tick + 60
+}

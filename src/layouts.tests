@@ -103,6 +103,9 @@ fn expect_believable(land: Mountain, boards: [Board]) {
     if 0 <= snapshot.position.x < 72 * meter { expect not land.is_underground(snapshot.position) }
   }
 
+  // The player isn't kept waiting for an orange that has lain quite still for three seconds.
+  for run in traced.snapshots.chunks_by(at => (at.position, at.condition)) { expect run.size <= 61 }
+
   // It doesn't stop in midair.
   if traced.ending == :stopped {
     expect traced.hits.any(hit => hit.before.tick > traced.last.tick - 10)
