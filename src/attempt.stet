@@ -10,6 +10,7 @@ pub type Attempt {
   pub readonly fewest_bruises: Int? = none,  // Among the drops that won.
 }
   claim @boards.size <= @mountain.max_boards
+  claim every plank in @boards { @mountain.obstacle_to(plank) is none }
 
 pub table Refusal | message: Str {
   out_of_boards   | "All of your boards are in use. Move or remove one."
@@ -24,6 +25,7 @@ pub fn Attempt.add(edit self, plank: Board) {
   claim succeeds
     == (old @boards.size < @mountain.max_boards and @mountain.obstacle_to(plank) is none)
   claim @boards == if succeeds { old @boards + [plank] } else { old @boards }
+  claim @keeps_all_but_boards(old self)
 
   if @boards.size >= @mountain.max_boards { fail Refusal.out_of_boards }
   check_place(@mountain, plank)
@@ -38,6 +40,7 @@ pub fn Attempt.move(edit self, number: Int, plank: Board) {
   }
 
   claim if fails { @boards == old @boards }
+  claim @keeps_all_but_boards(old self)
 
   if not (1 <= number <= @boards.size) { fail Refusal.no_such_board }
   check_place(@mountain, plank)
@@ -51,14 +54,39 @@ pub fn Attempt.remove(edit self, number: Int) {
   }
 
   claim if fails { @boards == old @boards }
+  claim @keeps_all_but_boards(old self)
 
   if not (1 <= number <= @boards.size) { fail Refusal.no_such_board }
   _ = @boards.remove(number - 1)
 }
 
-pub fn Attempt.clear(edit self) { @boards.clear() }
+pub fn Attempt.clear(edit self) {
+  claim @boards.is_empty() and @keeps_all_but_boards(old self)
+
+  @boards.clear()
+}
+
+spec fn Attempt.keeps_all_but_boards(self, earlier: Attempt) -> Bool {
+  @mountain == earlier.mountain
+    and @last_fall == earlier.last_fall
+    and @fewest_bruises == earlier.fewest_bruises
+}
 
 pub fn Attempt.drop_orange(edit self) -> Fall {
+  // A drop traces the boards that are set now, and leaves them where they are.
+  claim result == fall.trace(@mountain, @boards) and @last_fall == result
+  claim @mountain == old @mountain and @boards == old @boards
+
+  // Only a win counts toward the best drop, and a worse win doesn't replace it.
+  claim @fewest_bruises
+    == if result.ending != :caught {
+      old @fewest_bruises
+    } else if old @fewest_bruises is some(best) and best < result.bruises {
+      some(best)
+    } else {
+      some(result.bruises)
+    }
+
   traced = fall.trace(@mountain, @boards)
   if traced.ending == :caught {
     @fewest_bruises = min(@fewest_bruises else traced.bruises, traced.bruises)

@@ -10,6 +10,8 @@ import ./report
 
 // There's an attempt for each puzzle, so the player can leave a mountain and come back to it.
 pub type Game { attempts: List<Attempt>, current: Size = 0, pub readonly is_over: Bool = false }
+  claim @current < @attempts.size and @attempts.size == puzzles.size
+  claim every index, here in @attempts { here.mountain == puzzles[index].mountain }
 
 pub fn Game.new() -> Game {
   Game { attempts: puzzles.map(puzzle => Attempt.new(puzzle.mountain)) }
@@ -36,6 +38,17 @@ pub fn Game.answer(edit self, line: Str) -> List<Text> uses nothing {
 }
 
 fn Game.obey(edit self, order: Command) -> List<Text> {
+  claim if fails { self == old self }
+  claim every index in 0..@attempts.size {
+    if index != old @current { @attempts[index] == (old @attempts)[index] }
+  }
+
+  // The player's drop is of this mountain, with the boards that are set on it now.
+  claim if order is :drop {
+    here = (old @attempts)[old @current]
+    @attempts[@current].last_fall == fall.trace(here.mountain, here.boards)
+  }
+
   match order {
     :add_board(plank) => @attempts[@current].add(plank)
     :move_board(number, plank) => @attempts[@current].move(number, plank)

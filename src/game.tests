@@ -86,3 +86,57 @@ test "whatever came before, answers fit a terminal and the hints still win" (ste
 
   expect is_win(follow_hints(edit game))
 }
+
+// What the player has been told of one mountain.
+data Told { boards: List<Board> = [], dropped: List<Board>? = none }
+
+// Boards that matter to the falls, so that tracing the wrong ones would show.
+const useful = puzzles.flat_map(puzzle => puzzle.solution)
+
+type Play = drop | ticks | clear | add(u8) | shift(Number, u8) | remove(Number) | go(Number)
+
+test "drop and ticks show the fall of the boards that the player has set" (plays: [Play; 12]) {
+  var game = Game.new(), current = 0, model = List.filled(puzzles.size, Told {})
+  for play in plays[..] + [Play.drop, Play.ticks] {
+    land = puzzles[current].mountain
+    edit told = model[current]
+    match play {
+      :drop => {
+        traced = fall.trace(land, told.boards)
+        answer = game.answer("drop").join("\n")
+        expect answer.starts_with(picture.draw(land, told.boards, traced).join("\n"))
+        expect answer.contains(report.story(land, told.boards, traced).join("\n"))
+        told.dropped = told.boards
+      }
+      :ticks => if told.dropped is some(boards) {
+        expect game.answer("ticks") == report.ticks(fall.trace(land, boards))
+      }
+      :clear => {
+        _ = game.answer("clear")
+        told.boards.clear()
+      }
+      :add(choice) => {
+        plank = useful[Int(choice) % useful.size]
+        _ = game.answer(typed(:add(plank)))
+        if told.boards.size < land.max_boards and land.obstacle_to(plank) is none {
+          told.boards.push(plank)
+        }
+      }
+      :shift(number, choice) => {
+        plank = useful[Int(choice) % useful.size]
+        _ = game.answer(typed(:shift(number, plank)))
+        if 1 <= number <= told.boards.size and land.obstacle_to(plank) is none {
+          told.boards[number - 1] = plank
+        }
+      }
+      :remove(number) => {
+        _ = game.answer(typed(:remove(number)))
+        if 1 <= number <= told.boards.size { _ = told.boards.remove(number - 1) }
+      }
+      :go(number) => {
+        _ = game.answer(typed(:go(number)))
+        if 1 <= number <= puzzles.size { current = number - 1 }
+      }
+    }
+  }
+}
