@@ -33,6 +33,10 @@ const half_rises = [0, 7765, 15_000, 21_213, 25_981, 28_978, 30_000]
 pub fn Board.middle(self) -> Vector { cell_center(@column, @row) }
 
 pub fn Board.line(self) -> Segment {
+  // Its middle is the center of its cell.
+  claim result.from.x + result.to.x == (2 * @column + 1) * meter
+  claim result.from.y + result.to.y == (2 * @row + 1) * 2 * meter
+
   notch = @angle.abs() / 15
   half = Vector { x: half_rises[6 - notch], y: @angle.sign() * half_rises[notch] }
   Segment { from: @middle().minus(half), to: @middle().plus(half) }

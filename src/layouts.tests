@@ -4,7 +4,9 @@ import ./fall { Fall }
 import ./geometry { Segment, Vector, meter }
 import ./hit { Hit }
 import ./mountain { Mountain }
+import ./picture
 import ./puzzles { puzzles }
+import ./report
 import ./snapshot { Snapshot }
 
 fn plank(column: Int, row: Int, angle: Int) -> Board { Board { column, row, angle } }
@@ -45,6 +47,43 @@ fn crosses(from: Vector, to: Vector, line: Segment) -> Bool {
 test "any layout gives a believable fall" (which: u8, choices: [Choice; 3]) {
   land = puzzles[Int(which) % puzzles.size].mountain
   expect_believable(land, layout(land, choices))
+}
+
+test "ticks lists every snapshot, in order" (which: u8, choices: [Choice; 3]) {
+  land = puzzles[Int(which) % puzzles.size].mountain
+  traced = fall.trace(land, layout(land, choices))
+  lines = report.ticks(traced)[2..]
+  expect lines.size == traced.snapshots.size
+  for i, at in traced.snapshots {
+    expect lines[i].words().list().join(" ")
+      == "{i} {at.position.x} {at.position.y} {at.velocity.x} {at.velocity.y} {at.condition.name}"
+  }
+}
+
+test "the picture marks the snapshots' cells, and no others" (which: u8, choices: [Choice; 3]) {
+  land = puzzles[Int(which) % puzzles.size].mountain
+  boards = layout(land, choices)
+  traced = fall.trace(land, boards)
+  bare = picture.draw(land, boards, none)
+  drawn = picture.draw(land, boards, traced)
+
+  // The latest snapshot in a cell is the one that shows. One in a cell of ground shows above it.
+  var marks = Map<(Int, Int), u8>()
+  for at in traced.snapshots.filter(at => 0 <= at.position.x < 72 * meter) {
+    column = at.position.x / meter
+    surface = (land.height_at(column * meter + meter / 2) - meter).ceil_div(2 * meter)
+    marks[(column, max(at.position.y / (2 * meter), surface))] = "*~o"[Int(at.condition)]
+  }
+
+  for row in 0..22 {
+    for column in 0..72 {
+      before = bare[21 - row].get(4 + column) else ' '
+      after = drawn[21 - row].get(4 + column) else ' '
+      if before == ' ' and after is not 'X' | '@' {
+        expect after == (marks.get((column, row)) else ' ')
+      }
+    }
+  }
 }
 
 test "an orange that's wedged between a board and a cliff shows no speed" {

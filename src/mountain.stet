@@ -30,7 +30,17 @@ const reach_up = 3 * meter
 
 fn Corner.position(self) -> Vector { Vector { x: @column * column_width, y: @row * row_height } }
 
+spec fn Corner.is_at(self, point: Vector) -> Bool {
+  point.x == @column * meter and point.y == @row * 2 * meter
+}
+
 pub fn Mountain.slopes(self) -> List<Segment> {
+  // The ground has no gaps: a slope joins each corner to the next.
+  claim result.size == @ground.size - 1
+  claim every i, slope in result {
+    @ground[i].is_at(slope.from) and @ground[i + 1].is_at(slope.to)
+  }
+
   List.filled_by(@ground.size - 1, i => {
     Segment { from: @ground[i].position(), to: @ground[i + 1].position() }
   })

@@ -1,3 +1,4 @@
+import ./puzzles { puzzles }
 import ./samples { hillside }
 
 test "the ground's height follows its slopes and cliffs" {
@@ -28,4 +29,42 @@ test "a board can't be wholly underground or through the picnic" {
   expect hillside().obstacle_to(Board { column: 60, row: 0, angle: 45 }) is none
   expect hillside().obstacle_to(Board { column: 4, row: 12, angle: 90 }) == :picnic
   expect hillside().obstacle_to(Board { column: 5, row: 12, angle: 90 }) is none
+}
+
+// Looks at a point in every 10 cm of a board, and doesn't use the test of whether segments touch.
+test "a board is refused if it's well buried, and not if it shows" (which: u8, plank: Board) {
+  land = puzzles[Int(which) % puzzles.size].mountain
+  line = plank.line()
+  points = List
+    .filled_by(61, i => line.from.plus(line.to.minus(line.from).scaled(i, 60)))
+    .filter(point => meter / 10 <= point.x < 72 * meter - meter / 10)
+
+  is_refused = land.obstacle_to(plank) == :underground
+  if points.any(point => point.y > land.height_at(point.x) + 10) { expect not is_refused }
+
+  nudges = [Vector { x: -meter / 10, y: meter / 10 }, Vector { x: meter / 10, y: meter / 10 }]
+  if points.size == 61
+      and points.all(point => nudges.all(nudge => land.is_underground(point.plus(nudge)))) {
+    expect is_refused
+  }
+}
+
+test "no board that's allowed comes within a millimeter of where the orange starts" {
+  land = each(puzzles).mountain
+  start = land.start()
+  cross = [
+    Segment { from: start.plus(Vector { x: -10, y: 0 }), to: start.plus(Vector { x: 10, y: 0 }) },
+    Segment { from: start.plus(Vector { x: 0, y: -10 }), to: start.plus(Vector { x: 0, y: 10 }) },
+  ]
+
+  for column in 0..9 {
+    for row in 0..rows {
+      for notch in -6..=6 {
+        plank = Board { column, row, angle: 15 * notch }
+        if cross.any(arm => arm.touches(plank.line())) {
+          expect land.obstacle_to(plank) is not none
+        }
+      }
+    }
+  }
 }
