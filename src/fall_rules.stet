@@ -1,0 +1,100 @@
+// The terms in which a fall's claims are stated. The numbers are written out again here, so that a
+// slip in one of the code's constants fails the proof.
+part of fall
+
+spec fn follows_path(snapshots: [Snapshot], path: [Vector]) -> Bool {
+  snapshots.size > 0
+    and snapshots[0].path_index == 0
+    and every i, at in snapshots { at.tick == i and path.get(at.path_index) == at.position }
+    and every i in 1..snapshots.size { snapshots[i - 1].path_index <= snapshots[i].path_index }
+}
+
+spec fn is_tick(start: Snapshot, end: Snapshot, hits: [Hit]) -> Bool {
+  count = end.hit_count - start.hit_count
+  if not (0 <= count <= 8 and end.hit_count <= hits.size) { return false }
+
+  hits_follow_on = every i in start.hit_count..end.hit_count {
+    at = hits[i].before
+    at.tick == end.tick and at.condition == end.condition and flies_on(start, hits, i, at)
+  }
+
+  if count == 0 {
+    flies_on(start, hits, end.hit_count, end)
+      and end.position.x == start.position.x + end.velocity.x
+      and end.position.y == start.position.y + end.velocity.y
+      and end.path_index == start.path_index + 1
+  } else if count < 8 {
+    hits_follow_on and flies_on(start, hits, end.hit_count, end)
+  } else {
+    hits_follow_on
+      and end.position == hits[end.hit_count - 1].before.position
+      and end.velocity == Vector { x: 0, y: 0 }
+  }
+}
+
+// The orange has come to `at` from the latest of the first `count` hits, or from the start of the
+// tick if that's later. Gravity adds half a meter a second as a tick starts.
+spec fn flies_on(start: Snapshot, hits: [Hit], count: Int, at: Snapshot) -> Bool {
+  if start.hit_count < count <= hits.size {
+    latest = hits[count - 1]
+    at.velocity == latest.after
+      and is_part_of_step(latest.before.position, at.position, at.velocity)
+  } else {
+    at.velocity.x == start.velocity.x
+      and at.velocity.y == start.velocity.y - 250
+      and is_part_of_step(start.position, at.position, at.velocity)
+  }
+}
+
+spec fn follows_zones(snapshots: [Snapshot], mountain: Mountain) -> Bool {
+  start = snapshots.first() else return false
+  start.ticks_away == 0
+    and any zone: Zone {
+      mountain.is_zone_at(start.position.x, zone) and start.condition == zone.condition
+    }
+    and every i in 1..snapshots.size { follows_zone(snapshots[i - 1], snapshots[i], mountain) }
+}
+
+// In a tick, the orange counts as being in the zone where it started that tick. The conditions
+// linger for 1.5, 2 and 1 seconds.
+spec fn follows_zone(start: Snapshot, end: Snapshot, mountain: Mountain) -> Bool {
+  linger = match start.condition {
+    :frozen => 30
+    :wet => 40
+    :warm => 20
+  }
+
+  any zone: Zone {
+    mountain.is_zone_at(start.position.x, zone)
+      and if zone.condition != start.condition and start.ticks_away < linger {
+        end.condition == start.condition and end.ticks_away == start.ticks_away + 1
+      } else {
+        end.condition == zone.condition and end.ticks_away == 0
+      }
+  }
+}
+
+spec fn is_in_picture(at: Snapshot) -> Bool { 0 <= at.position.x < 72 * meter }
+
+// For this many ticks, the orange has stayed within 5 cm each way of where it was before them.
+spec fn has_rested(snapshots: [Snapshot], ticks: Int) -> Bool {
+  first = snapshots.size - 1 - ticks
+  0 <= first < snapshots.size and every i in first..snapshots.size {
+    is_near(snapshots[i].position, snapshots[first].position)
+  }
+}
+
+spec fn has_rested_in_condition(snapshots: [Snapshot], ticks: Int) -> Bool {
+  first = snapshots.size - 1 - ticks
+  has_rested(snapshots, ticks)
+    and every i in first..snapshots.size { snapshots[i].condition == snapshots[first].condition }
+}
+
+spec fn is_near(a: Vector, b: Vector) -> Bool {
+  -500 <= a.x - b.x <= 500 and -500 <= a.y - b.y <= 500
+}
+
+spec fn is_on_a_wall(touch: Hit, boards: [Board], slopes: [Segment]) -> Bool {
+  plank = touch.board else return slopes.has(touch.wall)
+  boards.has(plank) and touch.wall == plank.line()
+}
