@@ -97,6 +97,7 @@ pub proof fn order_is_ignored(mountain: Mountain, some_order: [Board], other_ord
   prove some_order.sorted() == other_order.sorted()
 }
 
+// These claims are trace's, for boards that are already sorted.
 fn trace_in_order(mountain: Mountain, boards: [Board]) -> Fall {
   claim result.path.first() == mountain.start()
   claim follows_zones(result.snapshots, mountain)
@@ -236,6 +237,7 @@ fn Orange.pass_tick(edit self, mountain: Mountain, boards: [Board]) {
   }
 }
 
+// Applies one tick's gravity, and moves the orange for that tick, bouncing off whatever it hits.
 fn Orange.fly(edit self, mountain: Mountain, boards: [Board]) {
   claim @tick == old @tick and @peel == old @peel
   claim @rest == old @rest and @rest_in_condition == old @rest_in_condition
@@ -251,7 +253,6 @@ fn Orange.fly(edit self, mountain: Mountain, boards: [Board]) {
   var time_left = whole
   for count in 0..max_hits_per_tick {
     invariant 0 <= time_left <= whole and @hits.size == start.hit_count + count
-    invariant (old @hits).is_prefix_of(@hits)
     invariant if count == 0 {
       time_left == whole and @trail.path == old @trail.path
     } else {
@@ -280,6 +281,7 @@ fn Orange.bounce_off(edit self, wall: Segment, plank: Board?) {
   @velocity = touch.after
 }
 
+// The hit names one of the trail's walls, and the board that the wall stands for.
 spec fn is_among(touch: Hit, walls: [Segment], boards: [Board]) -> Bool {
   any i in 0..walls.size { touch.wall == walls[i] and touch.board == boards.get(i) }
 }

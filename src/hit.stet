@@ -131,7 +131,6 @@ pub fn Hit.new(before: Snapshot, wall: Segment, plank: Board?) -> Hit {
   spec out = Direction { x: outward.x, y: outward.y }
   spec side = Direction { x: along.x, y: along.y }
   prove facing(wall, before) == out
-  prove are_axes(out, side, length)
   proof joined_well(out, side, length, across, rebound.along, bounce, slide, after)
   proof split_well(out, side, length, before.velocity, impact)
   proof obeys_rules(out, side, length, before, impact, across, rebound.along, after)

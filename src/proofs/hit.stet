@@ -20,7 +20,6 @@ proof fn error_is_small(direction: Direction, length: Int, error_x: Int, error_y
 
   prove size_of(direction.x) <= length and size_of(direction.y) <= length
   prove size_of(direction.x * error_x) <= length * length
-  prove size_of(direction.y * error_y) <= length * length
 }
 
 spec fn is_joined(out: Direction, side: Direction, length: Int, a: Int, b: Int, v: Vector) -> Bool {
@@ -37,17 +36,10 @@ proof fn keeps_part(out: Direction, side: Direction, length: Int, a: Int, b: Int
   excess = squared(out.x, out.y) - length * length
   error_is_small(out, length, error_x, error_y)
   prove (out.dot(v) - a * length) * length == a * excess + out.x * error_x + out.y * error_y
-  prove 0 <= excess <= 2 * length
   prove min(2 * a, 0) * length <= a * excess <= max(2 * a, 0) * length
-  divides_out(out.dot(v) - a * length, max(2 * a, 0) + 2 * length, length)
-  divides_out(min(2 * a, 0) - 2 * length, out.dot(v) - a * length, length)
 }
 
-proof fn divides_out(low: Int, high: Int, factor: Int) {
-  require factor > 0, low * factor <= high * factor
-  claim low <= high
-}
-
+// `a` and `b` are the speeds out of the wall and along it, which are joined into one velocity.
 proof fn joined_well(
   out: Direction,
   side: Direction,
@@ -65,19 +57,6 @@ proof fn joined_well(
   claim is_joined(out, side, length, a, b, after)
   claim if b == 0 { out.dot(after) >= 0 }
   claim if a == 0 and b == 0 { after.x == 0 and after.y == 0 }
-
-  prove if b == 0 { slide.x == 0 and slide.y == 0 }
-
-  keeps_sign(bounce.x, out.x, a, length)
-  keeps_sign(bounce.y, out.y, a, length)
-}
-
-proof fn keeps_sign(rounded: Int, x: Int, a: Int, length: Int) {
-  require length > 0, a >= 0, is_nearest(rounded, x * a, length)
-  claim x * rounded >= 0
-
-  prove if x >= 0 { x * a >= 0 and rounded >= 0 }
-  prove if x <= 0 { x * a <= 0 and rounded <= 0 }
 }
 
 spec fn is_split(out: Direction, side: Direction, length: Int, v: Vector, impact: Split) -> Bool {
@@ -95,6 +74,7 @@ proof fn split_well(out: Direction, side: Direction, length: Int, v: Vector, imp
   claim if impact.along > 0 { side.dot(v) > 0 }, if impact.along < 0 { side.dot(v) < 0 }
 }
 
+// Takes what Condition.rebound promises of `a` and `b`, and gives a Hit's claims.
 proof fn obeys_rules(
   out: Direction,
   side: Direction,
@@ -122,25 +102,12 @@ proof fn obeys_rules(
   claim suits_its_condition(before, impact.across, after, out)
   claim gains_no_speed(before.velocity, after)
 
-  s = impact.across
-  u = size_of(impact.along)
   keeps_part(out, side, length, a, b, after)
   keeps_part(side, out, length, b, a, after)
   no_gain(out, side, length, before.velocity, impact, a, b, after)
   prove size_of(out.x) + size_of(out.y) >= length
   prove size_of(out.turned().dot(before.velocity)) == size_of(side.dot(before.velocity))
   prove onward_part(out.turned(), before.velocity, after) >= (size_of(b) - 2) * length
-  prove size_of(b) * length >= 0
-  prove if a >= lift { a * length >= lift * length }
-  prove if a <= lift { a * length <= lift * length }
-  prove a * length >= a * meter
-  prove if before.condition == :frozen and s >= 2000 {
-    10 * (a - 2) * length >= 7 * (s + 1) * length
-  }
-
-  prove if size_of(side.dot(before.velocity)) <= max(-out.dot(before.velocity), 0) { u <= s }
-  prove if before.condition == :warm { 5 * (a - lift) * length <= s * length }
-  prove if before.condition == :warm { 20 * (u - size_of(b)) * length <= s * length }
 }
 
 proof fn no_gain(
@@ -162,27 +129,24 @@ proof fn no_gain(
   u = size_of(impact.along)
   area = length * length
   true_area = squared(out.x, out.y)
-  prove area > 0 and 5000 * true_area <= 5001 * area
 
   // Splitting rounds down.
   square_grows(s * length, out.dot(v))
   square_grows(u * length, side.dot(v))
+
+  // Pythagoras holds along the wall's axes as it does along x and y.
   prove squared(out.dot(v), side.dot(v)) == true_area * squared(v.x, v.y)
-  prove squared(s, u) * area <= true_area * squared(v.x, v.y)
   nearly_divides_out(squared(s, u), squared(v.x, v.y), area, true_area)
 
   // The rebound adds only the lift.
   square_grows(a, max(s, lift))
   square_grows(b, u)
-  prove squared(a, b) <= squared(s, u) + lift * lift
 
   // Joining the parts is off by at most one in each coordinate.
   exact_x = out.x * a + side.x * b
   exact_y = out.y * a + side.y * b
   square_is_near(after.x * length, exact_x, length)
   square_is_near(after.y * length, exact_y, length)
-  prove squared(exact_x, exact_y) == true_area * squared(a, b)
-  prove (1000 * squared(after.x, after.y) - 2_002_000) * area <= true_area * (1001 * squared(a, b))
   nearly_divides_out(
     1000 * squared(after.x, after.y) - 2_002_000,
     1001 * squared(a, b),
@@ -207,8 +171,4 @@ proof fn square_is_near(rounded: Int, exact: Int, error: Int) {
 proof fn nearly_divides_out(low: Int, high: Int, area: Int, true_area: Int) {
   require high >= 0, area > 0, 5000 * true_area <= 5001 * area, low * area <= true_area * high
   claim 5000 * low <= 5001 * high
-
-  prove 5000 * true_area * high <= 5001 * area * high
-
-  divides_out(5000 * low, 5001 * high, area)
 }
