@@ -121,3 +121,10 @@ test "an orange that changes condition where it lies gets three more seconds" {
   expect fall.hits[0].before.position == dried.position and dried.position == fall.last.position
   expect fall.ending == :stopped and fall.last.tick == dried.tick + 60
 }
+
+test "a long fall bruises the orange in every condition" {
+  // It lands at 20 m/s.
+  (zone, bruises) = each((Zone.snow, 1), (Zone.forest, 1), (Zone.desert, 2))
+  fall = trace(cliff(zone, 10), [])
+  expect fall.hits[0].bruises == bruises and fall.bruises >= bruises
+}
