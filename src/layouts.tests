@@ -113,6 +113,11 @@ test "an orange that skims the ground into a board turns back a few centimeters 
   expect hits.all(touch => distance_to(touch.wall, touch.before.position) < 300.0)
 }
 
+test "each mountain's winning fall is believable" {
+  puzzle = each(puzzles)
+  expect_believable(puzzle.mountain, puzzle.solution)
+}
+
 fn expect_believable(land: Mountain, boards: [Board]) {
   traced = fall.trace(land, boards)
   expect_no_energy_from_nowhere(traced)
@@ -140,6 +145,15 @@ fn expect_believable(land: Mountain, boards: [Board]) {
     // It slips off at 2 m/s, which is enough to climb 20 cm.
     expect snapshot.position.y <= land.start().y + meter / 5
     if 0 <= snapshot.position.x < 72 * meter { expect not land.is_underground(snapshot.position) }
+  }
+
+  // A hit in the child's reach, or a fourth bruise, ends the fall there and then.
+  var bruises = 0
+  for i, touch in traced.hits {
+    bruises += touch.bruises
+    if bruises > 3 or land.is_in_reach(touch.before.position) {
+      expect i == traced.hits.size - 1 and touch.before.position == traced.last.position
+    }
   }
 
   // The player isn't kept waiting for an orange that has lain quite still for three seconds.
