@@ -12,6 +12,8 @@
 4. The orange bounces high when frozen, sticks when wet and rolls when warm.
 5. It keeps a condition for a while after it leaves the zone that caused it, and then loses it.
 6. Every drop ends, and I win only if the orange reaches the child without being squashed.
+7. The speeds that I'm shown agree with the positions, and no bounce gives the orange energy.
+8. A drop is of the boards that I've set now, and each of them is in a legal place.
 
 ## Other rules
 - A column is one meter wide and a row is two meters tall. Rows count upward from 0.

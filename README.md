@@ -52,17 +52,27 @@ Type `drop` to let the orange go, `board COLUMN ROW ANGLE` to set a board, `hint
 | `:` desert | warm | rolls | 8 m/s | 1 s |
 
 ## What's proved
-- The orange's path, from the picnic to its landing place, never touches or crosses a board or the ground, at any speed. That a board lies where you set it, and that the picture shows that path, are only tested.
-- The same boards give the same fall, in whatever order they're set. A fall is traced in whole numbers, with no clock and no randomness.
+These hold for every fall, with any boards.
+
+- **It never skips through anything.** The orange's path, from the picnic to its landing place, never touches or crosses a board or the ground, at any speed. The positions recorded for each tick lie along that path, in order. A board is centered where you set it, but its length and angle are only tested.
+- **The same boards give the same fall,** in whatever order they're set. A fall is traced in whole numbers, with no clock and no randomness.
+- **Speeds agree with positions.** Only gravity and hits change the speed. A tick with no hit moves the orange by exactly the speed recorded for it. Between hits it goes no farther across or up than its speed allows, and never against it, but just how far is only tested. An orange that's wedged, with eight hits in one tick, has no speed.
+- **Every hit bruises by the table above,** according to its speed at right angles to the surface, or head on at a board's tip. A fall's bruises are its hits' and no others. Each hit names one of your boards or the ground, but that the orange is really there is only tested.
+- **Every hit bounces as its condition says,** at any angle. A frozen orange gets back at least 70% of a speed of 4 m/s or more. A wet one doesn't bounce, and stops dead unless the hit is a glancing one. A warm one gets back at most a quarter, and loses at most a twentieth of the hit's speed from its roll. For those two, rounding is allowed 2.5 cm/s. No hit adds more speed than 0.1% and 0.1 m/s.
+- **Conditions follow the zones** in every tick, and linger for just the times in the table.
+- **Every drop ends,** within two minutes. It's a win exactly when it ends in the child's reach with at most three bruises, and it ends with the first tick that leaves it in reach. It only counts as stopped after three seconds in one spot and one condition, or ten in one spot. How far the child reaches is only tested, and so is that a catch or a squash in the middle of a tick is noticed at once.
+
+And of the game:
+
 - Each of the six mountains has a legal layout that wins, and a drop with no boards loses. The compiler traces those twelve falls.
-- Every drop ends. It's a win exactly when it ends in the child's reach with at most three bruises. How far the child reaches, and how many bruises a hit leaves, are only tested.
-- In one hit, a frozen orange gets back at least 70% of a speed of 4 m/s or more. A wet one never bounces, and stops dead unless the hit is a glancing one. A warm one hardly bounces and is hardly slowed. Working out a hit's speed from a board's angle, and the new direction afterward, is only tested.
-- A condition lasts at least one second outside its zone, and is gone in the tick after two. That a fall applies this in each tick, with the right zone, is only tested.
-- You never have more boards than the mountain allows, and a refused change leaves your boards as they were.
+- `drop` traces the mountain that you're on, with the boards that are set on it now. Only a win counts toward your best drop.
+- You never have more boards than the mountain allows, and each has passed the check for a legal place. What that check calls legal is only tested.
+- A change to your boards that's refused changes nothing, and no command touches another mountain's boards or drops.
 
 ## What's only tested
-- Whole falls are believable: with generated layouts, the orange never stops in midair, climbs higher than its energy allows or runs out of time.
+- Whole falls are believable. With generated layouts, the orange never stops in midair, shows a speed while it lies still, or runs out of time. It never climbs more than 1 cm higher than the least energy that it has had allows, and its energy never rises by more than 10 cm of height before the last tick.
 - Every mountain can be won without a bruise, and the hints lead to a win from any layout.
-- The picture, the report and the reading of commands.
+- All that's printed and read: that the picture and `ticks` show the recorded positions and speeds, the report, and the reading of commands.
 
-Overflow and indexes are checked at run time where they aren't proved, so the proofs are about calls that don't panic.
+## What's checked at run time
+Overflow and indexes are checked where they aren't proved, as is that a wall that's hit is at least a meter long. So the proofs are about calls that don't panic.
