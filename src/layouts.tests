@@ -96,6 +96,18 @@ test "an orange in a narrow crack doesn't gather speed while it lies there" {
   expect_believable(puzzles[3].mountain, [plank(40, 3, -45), plank(46, 4, -90)])
 }
 
+test "an orange that lands on an open slope as a tick ends rolls on" {
+  boards = [plank(24, 15, -30), plank(45, 4, 15)]
+  expect fall.trace(puzzles[5].mountain, boards).ending == :caught
+  expect_believable(puzzles[5].mountain, boards)
+}
+
+test "an orange that grazes a cliff at 20 m/s doesn't stop dead on its face" {
+  boards = [plank(44, 10, 75), plank(44, 10, -75)]
+  expect fall.trace(puzzles[1].mountain, boards).snapshots[121].velocity.y < -9000
+  expect_believable(puzzles[1].mountain, boards)
+}
+
 test "an orange that lies on the border of two zones, turning wet and warm by turns, stops" {
   boards = [plank(30, 11, -45), plank(18, 14, -60), plank(21, 14, 60)]
   expect_believable(puzzles[4].mountain, boards)
