@@ -3,7 +3,7 @@ part fall_rules
 
 import ./board { Board, column_width, columns }
 import ./condition { Peel, Zone, meter_per_second, ticks_per_second }
-import ./geometry { Segment, Vector, is_part_of_step, meter }
+import ./geometry { Segment, Vector, exact_side, is_part_of_step, meter }
 import ./hit { Hit }
 import ./mountain { Mountain }
 import ./snapshot { Snapshot }

@@ -15,7 +15,10 @@ spec fn is_tick(start: Snapshot, end: Snapshot, hits: [Hit]) -> Bool {
 
   hits_follow_on = every i in start.hit_count..end.hit_count {
     at = hits[i].before
-    at.tick == end.tick and at.condition == end.condition and flies_on(start, hits, i, at)
+    at.tick == end.tick
+      and at.condition == end.condition
+      and flies_on(start, hits, i, at)
+      and if i > start.hit_count { can_follow(hits[i - 1], hits[i]) }
   }
 
   if count == 0 {
@@ -44,6 +47,12 @@ spec fn flies_on(start: Snapshot, hits: [Hit], count: Int, at: Snapshot) -> Bool
       and at.velocity.y == start.velocity.y - 250
       and is_part_of_step(start.position, at.position, at.velocity)
   }
+}
+
+// A bounce takes the orange clear of its wall, so it takes two walls to wedge it. This leaves out a
+// hit from exactly in line with the wall, which is on its tip.
+spec fn can_follow(earlier: Hit, later: Hit) -> Bool {
+  later.wall != earlier.wall or exact_side(earlier.wall, earlier.before.position) == 0
 }
 
 spec fn follows_zones(snapshots: [Snapshot], mountain: Mountain) -> Bool {

@@ -50,6 +50,12 @@ pub fn Segment.side(self, point: Vector) -> Int {
   (@to.x - @from.x) * (point.y - @from.y) - (@to.y - @from.y) * (point.x - @from.x)
 }
 
+// The same for claims, where it can't overflow.
+pub spec fn exact_side(line: Segment, point: Vector) -> Int {
+  (line.to.x - line.from.x) * (point.y - line.from.y)
+    - (line.to.y - line.from.y) * (point.x - line.from.x)
+}
+
 // Whether the two segments have any point in common. It looks at their whole lengths, and not at
 // samples, so no move is long enough to jump over a board.
 pub fn Segment.touches(self, other: Segment) -> Bool {

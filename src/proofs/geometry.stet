@@ -19,11 +19,6 @@ proof fn apart_never_meet(a: Segment, b: Segment) {
   }
 }
 
-spec fn exact_side(line: Segment, point: Vector) -> Int {
-  (line.to.x - line.from.x) * (point.y - line.from.y)
-    - (line.to.y - line.from.y) * (point.x - line.from.x)
-}
-
 proof fn meeting_is_in_both_boxes(a: Segment, b: Segment, i: Int, j: Int, n: Int) {
   require meet_at(a, b, i, j, n)
   claim not boxes_are_apart(a, b)
