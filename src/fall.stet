@@ -3,7 +3,7 @@ part fall_rules
 
 import ./board { Board, column_width, columns }
 import ./condition { Peel, Zone, meter_per_second, ticks_per_second }
-import ./geometry { Segment, Vector, exact_side, is_part_of_step, meter }
+import ./geometry { Segment, Vector, exact_side, is_part_of_step, keeps_its_side, meter }
 import ./hit { Hit }
 import ./mountain { Mountain }
 import ./snapshot { Snapshot }
@@ -250,14 +250,19 @@ fn Orange.fly(edit self, mountain: Mountain, boards: [Board]) {
   spec start = @snapshot()
   @velocity.y -= gravity
   earlier_hits = @hits.size
-  var time_left = whole
+  var time_left = whole, step = @velocity
   for count in 0..max_hits_per_tick {
     invariant 0 <= time_left <= whole and @hits.size == start.hit_count + count
     invariant if count == 0 {
-      time_left == whole and @trail.path == old @trail.path
+      step == @velocity and @trail.path == old @trail.path
     } else {
-      @trail.position() == @hits[@hits.size - 1].before.position
+      latest = @hits[@hits.size - 1]
+      @trail.position() == latest.before.position
+        and keeps_its_side(latest.wall, latest.before.position, step)
     }
+
+    invariant is_part_of_step(Vector { x: 0, y: 0 }, step, @velocity)
+    invariant every i in start.hit_count + 1..@hits.size { can_follow(@hits[i - 1], @hits[i]) }
 
     invariant flies_on(start, @hits, @hits.size, @snapshot())
     invariant every i in start.hit_count..@hits.size {
@@ -265,9 +270,10 @@ fn Orange.fly(edit self, mountain: Mountain, boards: [Board]) {
       at.tick == @tick and at.condition == @peel.condition and flies_on(start, @hits, i, at)
     }
 
-    contact = @trail.advance(@velocity.scaled(time_left, whole)) else break
+    contact = @trail.advance(step) else break
     @bounce_off(@trail.walls[contact.wall], boards.get(contact.wall))
     time_left -= time_left * contact.part / whole
+    step = @hits[@hits.size - 1].onward(time_left, whole)
     if @sudden_ending(mountain) is not none { break }
   }
 

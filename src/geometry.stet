@@ -30,6 +30,23 @@ fn nearest(numerator: Int, denominator: Int) -> Int {
   (numerator + numerator.sign() * (denominator / 2)) / denominator
 }
 
+// Multiplies by a fraction, and rounds each coordinate the way that `direction` points.
+pub fn Vector.scaled_toward(self, numerator: Int, denominator: Int, direction: Vector) -> Vector {
+  require denominator > 0
+  claim (result.x * denominator - @x * numerator) * direction.x >= 0
+  claim (result.y * denominator - @y * numerator) * direction.y >= 0
+  claim if 0 <= numerator <= denominator { is_part_of_step(Vector { x: 0, y: 0 }, result, self) }
+
+  Vector {
+    x: rounded_toward(@x * numerator, denominator, direction.x),
+    y: rounded_toward(@y * numerator, denominator, direction.y),
+  }
+}
+
+fn rounded_toward(numerator: Int, denominator: Int, direction: Int) -> Int {
+  if direction < 0 { numerator.floor_div(denominator) } else { numerator.ceil_div(denominator) }
+}
+
 pub fn Vector.dot(self, other: Vector) -> Int { @x * other.x + @y * other.y }
 
 // Rounded down.
@@ -54,6 +71,13 @@ pub fn Segment.side(self, point: Vector) -> Int {
 pub spec fn exact_side(line: Segment, point: Vector) -> Int {
   (line.to.x - line.from.x) * (point.y - line.from.y)
     - (line.to.y - line.from.y) * (point.x - line.from.x)
+}
+
+// A step from a point that's to one side of a line ends on that side too.
+pub spec fn keeps_its_side(line: Segment, from: Vector, step: Vector) -> Bool {
+  before = exact_side(line, from)
+  after = before + (line.to.x - line.from.x) * step.y - (line.to.y - line.from.y) * step.x
+  (if before > 0 { after > 0 }) and (if before < 0 { after < 0 })
 }
 
 // Whether the two segments have any point in common. It looks at their whole lengths, and not at

@@ -4,7 +4,7 @@ part proofs/hit
 
 import ./board { Board }
 import ./condition { Condition, Split }
-import ./geometry { Segment, Vector, is_nearest, meter }
+import ./geometry { Segment, Vector, is_nearest, is_part_of_step, keeps_its_side, meter }
 import ./snapshot { Snapshot }
 
 // The least speed at which a moving orange leaves a surface, so that rounding can't turn it back
@@ -136,6 +136,27 @@ pub fn Hit.new(before: Snapshot, wall: Segment, plank: Board?) -> Hit {
   proof obeys_rules(out, side, length, before, impact, across, rebound.along, after)
   bruises = before.condition.bruises_from(impact)
   Hit { before, board: plank, wall, speed: impact.across, bruises, after }
+}
+
+// The orange's move in this fraction of a tick after the hit. The nearest whole numbers to a short
+// move can point back into the wall, and then it's rounded away from the wall instead.
+pub fn Hit.onward(self, numerator: Int, denominator: Int) -> Vector {
+  require 0 <= numerator <= denominator, denominator > 0
+  claim is_part_of_step(Vector { x: 0, y: 0 }, result, @after)
+  claim keeps_its_side(@wall, @before.position, result)
+
+  (outward, _) = axes(@wall, @before.position, @before.velocity)
+  spec out = Direction { x: outward.x, y: outward.y }
+  prove facing(@wall, @before) == out
+
+  var move = @after.scaled(numerator, denominator)
+  if move.dot(outward) < 0 {
+    move = @after.scaled_toward(numerator, denominator, outward)
+    proof rounded_away(out, @after, numerator, denominator, move)
+  }
+
+  proof outward_keeps_side(@wall, @before, move)
+  move
 }
 
 // The directions out of a wall toward the orange, and along the wall. Both are as long as the wall.

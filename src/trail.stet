@@ -1,6 +1,6 @@
 // The orange's path among walls, which are the boards and the ground. Only this module can extend a
 // path, so its claim covers every move that the orange makes.
-import ./geometry { Segment, Vector, is_part_of_step, never_meet }
+import ./geometry { Segment, Vector, exact_side, is_part_of_step, keeps_its_side, never_meet }
 
 // Parts of a move, or of a tick, are counted in these.
 pub const whole = 10_000
@@ -12,6 +12,11 @@ pub type Trail { pub readonly walls: List<Segment>, pub readonly path: List<Vect
 // No straight piece of the path has a point in common with the wall.
 pub spec fn stays_clear(path: [Vector], wall: Segment) -> Bool {
   every i in 1..path.size { never_meet(Segment { from: path[i - 1], to: path[i] }, wall) }
+}
+
+// The step starts on the wall's line, or gets as far as that line.
+spec fn reaches(wall: Segment, from: Vector, step: Vector) -> Bool {
+  exact_side(wall, from) == 0 or not keeps_its_side(wall, from, step)
 }
 
 // Which wall stopped a move, and what part of the move came before it.
@@ -29,6 +34,11 @@ pub fn Trail.advance(edit self, step: Vector) -> Contact? {
   claim if result is none { @path == old @path + [(old self).position().plus(step)] }
   claim is_part_of_step((old self).position(), @position(), step)
   claim if result is some(contact) { 0 <= contact.part <= whole }
+
+  // A wall can't stop a move that stays to one side of it.
+  claim if result is some(contact) {
+    contact.wall < @walls.size and reaches(@walls[contact.wall], (old self).position(), step)
+  }
 
   from = @position()
   move = Segment { from, to: from.plus(step) }
@@ -60,6 +70,9 @@ fn first_contact(walls: [Segment], move: Segment) -> Contact? {
   }
 
   claim if result is some(contact) { 0 <= contact.part <= whole }
+  claim if result is some(contact) {
+    contact.wall < walls.size and move.touches(walls[contact.wall])
+  }
 
   var first: Contact? = none
   for index, wall in walls {

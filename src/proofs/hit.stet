@@ -155,6 +155,28 @@ proof fn no_gain(
   )
 }
 
+// `move` is a fraction of `after`, with each coordinate rounded the way that `out` points.
+proof fn rounded_away(
+  out: Direction,
+  after: Vector,
+  numerator: Int,
+  denominator: Int,
+  move: Vector,
+) {
+  require leaves_the_wall(after, out), numerator >= 0, denominator > 0
+  require (move.x * denominator - after.x * numerator) * out.x >= 0
+  require (move.y * denominator - after.y * numerator) * out.y >= 0
+  claim out.dot(move) >= 0
+
+  prove out.dot(after) >= 0 by { unfold leaves_the_wall(after, out) }
+  prove out.dot(move) * denominator >= out.dot(after) * numerator
+}
+
+proof fn outward_keeps_side(wall: Segment, orange: Snapshot, move: Vector) {
+  require facing(wall, orange).dot(move) >= 0
+  claim keeps_its_side(wall, orange.position, move)
+}
+
 proof fn square_grows(small: Int, large: Int) {
   require size_of(small) <= size_of(large)
   claim small * small <= large * large
