@@ -1,3 +1,4 @@
+import ./puzzles { puzzles }
 import ./samples { cliff, hillside }
 
 test "a fall is drawn with its conditions, its bruises and the boards" {
@@ -21,6 +22,16 @@ test "a fall is drawn with its conditions, its bruises and the boards" {
         0    5    10   15   20   25   30   35   40   45   50   55   60   65   70
         [snow                 [forest     [desert
     `
+}
+
+test "an orange at the foot of a steep cliff is drawn there, and not halfway up" {
+  canyon = puzzles[1].mountain
+  boards = [Board { column: 50, row: 10, angle: 45 }, Board { column: 42, row: 1, angle: 15 }]
+  traced = fall.trace(canyon, boards)
+  expect (column_of(traced.last.position), row_of(traced.last.position)) == (40, 1)
+
+  line = draw(canyon, boards, traced).first_where(line => line.has('@')) else never
+  expect line.starts_with(" 1 |") and line.find('@') == 4 + 40
 }
 
 test "each angle looks different" {
