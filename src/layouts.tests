@@ -86,6 +86,46 @@ test "the picture marks the snapshots' cells, and no others" (which: u8, choices
   }
 }
 
+test "whatever is drawn of a fall is within a row of where it was" (
+  which: u8,
+  choices: [Choice; 3],
+) {
+  land = puzzles[Int(which) % puzzles.size].mountain
+  expect_drawn_in_place(land, layout(land, choices))
+}
+
+// Few generated layouts end at a cliff, so this tries boards all over the part where they stand.
+test "a fall beside a steep cliff is drawn within a row of where it was" {
+  land = each(puzzles).mountain
+  for column in 32..56 {
+    for row in 1..12 {
+      for angle in [-45, 0, 45, 90] {
+        piece = plank(column, row, angle)
+        if land.obstacle_to(piece) is none { expect_drawn_in_place(land, [piece]) }
+      }
+    }
+  }
+}
+
+fn expect_drawn_in_place(land: Mountain, boards: [Board]) {
+  traced = fall.trace(land, boards)
+  bruising = traced.hits.filter(touch => touch.bruises > 0).map(touch => touch.before)
+  for i, line in picture.draw(land, boards, traced)[..22] {
+    for offset, symbol in line.bytes {
+      moments: List<Snapshot> = match symbol {
+        '*' | '~' | 'o' => traced.snapshots
+        'X' => bruising
+        '@' => [traced.last]
+        else => continue
+      }
+
+      expect moments.any(at => {
+        at.position.x / meter == offset - 4 and (at.position.y / (2 * meter) - (21 - i)).abs() <= 1
+      })
+    }
+  }
+}
+
 test "an orange that's wedged between a board and a cliff shows no speed" {
   boards = [plank(40, 11, 75), plank(15, 16, -45)]
   expect_believable(puzzles[1].mountain, boards)
