@@ -29,5 +29,6 @@
 - A board is six meters long, and its angle is a multiple of 15 degrees. Boards may cross each other, be partly buried or stick out of the picture. One can't be wholly buried, or go through the picnic.
 - Removing a board renumbers the ones after it.
 - Any mountain can be played at any time. Each keeps its boards and best drop until the program ends, and nothing is saved.
+- The picture shows the orange in its own cell, or one row up if that cell is the top one of the ground. On the face of a cliff, it's drawn over the ground.
 - The last drop's trail stays in the picture while boards are changed.
 - A line that can't be obeyed gets a reason on standard output, and changes nothing. `quit` or the end of the input exits with 0.

@@ -67,20 +67,22 @@ test "the picture marks the snapshots' cells, and no others" (which: u8, choices
   bare = picture.draw(land, boards, none)
   drawn = picture.draw(land, boards, traced)
 
-  // The latest snapshot in a cell is the one that shows. One in a cell of ground shows above it.
+  // The latest snapshot in a cell is the one that shows. One in the top cell of ground shows above
+  // it.
   var marks = Map<(Int, Int), u8>()
   for at in traced.snapshots.filter(at => 0 <= at.position.x < 72 * meter) {
     column = at.position.x / meter
     surface = (land.height_at(column * meter + meter / 2) - meter).ceil_div(2 * meter)
-    marks[(column, max(at.position.y / (2 * meter), surface))] = "*~o"[Int(at.condition)]
+    row = at.position.y / (2 * meter)
+    marks[(column, if row == surface - 1 { surface } else { row })] = "*~o"[Int(at.condition)]
   }
 
   for row in 0..22 {
     for column in 0..72 {
       before = bare[21 - row].get(4 + column) else ' '
       after = drawn[21 - row].get(4 + column) else ' '
-      if before == ' ' and after is not 'X' | '@' {
-        expect after == (marks.get((column, row)) else ' ')
+      if before is ' ' | '#' | '^' | ':' and after is not 'X' | '@' {
+        expect after == (marks.get((column, row)) else before)
       }
     }
   }

@@ -55,10 +55,12 @@ fn surface_row(mountain: Mountain, column: Int) -> Int {
   row
 }
 
-// A point that's just above a slope can be in a cell that's drawn as ground, so it's moved up.
+// A point that's just above a slope can be in the top cell that's drawn as ground, so it's moved up
+// a row. One that's in a lower cell is on the face of a cliff, and is drawn where it is.
 fn Canvas.mark(edit self, mountain: Mountain, point: Vector, symbol: u8) {
   column = Int(board.Column.of(column_of(point)) else return)
-  @put(column, max(row_of(point), surface_row(mountain, column)), symbol)
+  row = row_of(point)
+  @put(column, if row + 1 == surface_row(mountain, column) { row + 1 } else { row }, symbol)
 }
 
 fn Canvas.draw_scenery(edit self, mountain: Mountain) {
