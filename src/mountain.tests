@@ -31,6 +31,11 @@ test "a board can't be wholly underground or through the picnic" {
   expect hillside().obstacle_to(Board { column: 5, row: 12, angle: 90 }) is none
 }
 
+test "a buried board is refused even if its tip just touches the surface" {
+  (number, column, row, angle) = each((2, 34, 9, 90), (3, 46, 3, 90), (0, 2, 16, 60))
+  expect puzzles[number].mountain.obstacle_to(Board { column, row, angle }) == :underground
+}
+
 // Looks at a point in every 10 cm of a board, and doesn't use the test of whether segments touch.
 test "a board is refused if it's well buried, and not if it shows" (which: u8, plank: Board) {
   land = puzzles[Int(which) % puzzles.size].mountain
