@@ -54,6 +54,46 @@ test "a board is refused if it's well buried, and not if it shows" (which: u8, p
   }
 }
 
+// Works in floats, and shares nothing with the code that it checks.
+fn is_in_the_air(land: Mountain, x: F64, y: F64) -> Bool {
+  for i in 1..land.ground.size {
+    (left, right) = (land.ground[i - 1], land.ground[i])
+    if F64(left.column) <= x < F64(right.column) {
+      part = (x - F64(left.column)) / F64(right.column - left.column)
+      return y > 2.0 * (F64(left.row) + part * F64(right.row - left.row))
+    }
+  }
+
+  false
+}
+
+// The ground is straight between whole meters, so a board that shows at all does so just inside one
+// of its ends, or just beside a whole meter.
+fn shows(land: Mountain, line: Segment) -> Bool {
+  (x, y) = (F64(line.from.x) / F64(meter), F64(line.from.y) / F64(meter))
+  (dx, dy) = (F64(line.to.x) / F64(meter) - x, F64(line.to.y) / F64(meter) - y)
+  var parts: List<F64> = [0.0, 1.0]
+  if dx != 0.0 {
+    parts += List.filled_by(7, i => (x.ceil() + F64(i) - x) / dx)
+  }
+
+  parts
+    .flat_map(part => [part - 1e-9, part + 1e-9])
+    .any(part => 0.0 < part < 1.0 and is_in_the_air(land, x + part * dx, y + part * dy))
+}
+
+test "every board on every mountain is refused as underground exactly if none of it shows" {
+  land = each(puzzles).mountain
+  for column in 0..columns {
+    for row in 0..rows {
+      for notch in -6..=6 {
+        plank = Board { column, row, angle: 15 * notch }
+        expect (land.obstacle_to(plank) == :underground) == not shows(land, plank.line())
+      }
+    }
+  }
+}
+
 test "no board that's allowed comes within a millimeter of where the orange starts" {
   land = each(puzzles).mountain
   start = land.start()
