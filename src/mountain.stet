@@ -95,11 +95,16 @@ pub fn Mountain.is_in_reach(self, point: Vector) -> Bool {
 
 // Part of a board may be buried, so that it can be a ramp, but not all of it.
 pub fn Mountain.obstacle_to(self, plank: Board) -> Obstacle? {
-  breaks_surface = @slopes().any(slope => slope.touches(plank.line()))
+  breaks_surface = @slopes().any(slope => sticks_out(plank.line(), slope))
   if @is_underground(plank.middle()) and not breaks_surface { return :underground }
 
   blanket = Segment { from: Vector { x: 0, y: @start().y }, to: @start() }
   if plank.line().touches(blanket) { return :picnic }
 
   none
+}
+
+// The air is to the left of a slope. A tip that only touches the slope from below isn't in it.
+fn sticks_out(line: Segment, slope: Segment) -> Bool {
+  slope.touches(line) and max(slope.side(line.from), slope.side(line.to)) > 0
 }
