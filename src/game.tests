@@ -63,6 +63,19 @@ test "a line that can't be obeyed gets a reason, and changes nothing" {
   expect game.opening() == Game.new().opening()
 }
 
+test "help gives the child's reach in meters, since two columns away can be too far" {
+  var game = Game.new()
+  for line in ["mountain 2", "board 37 11 60"] { _ = game.answer(line) }
+  answer = game.answer("drop")
+  expect puzzles[1].mountain.child_column == 47
+  expect answer.any(line => line.contains("Landing place: column 45, row 1")) and not is_win(answer)
+
+  expect game.answer("help").last_items(2) == [
+    "It can take 3 bruises. To win, get it within 2 m of the child to either side,",
+    "and at most 3 m up. A column is 1 m wide, and a row is 2 m tall.",
+  ]
+}
+
 type Number = Int where 0 <= it <= 7
 type Word = drop | ticks | look | hint | mountains | next | clear | help
 type Step = say(Word) | add(Board) | shift(Number, Board) | remove(Number) | go(Number)
