@@ -4,6 +4,8 @@ import ./board { Board }
 import ./command { Command, Mistake }
 import ./condition { Zone, ticks_per_second }
 import ./fall
+import ./geometry { meter }
+import ./mountain { reach_across, reach_up }
 import ./picture
 import ./puzzles { puzzles }
 import ./report
@@ -167,7 +169,11 @@ fn help() -> List<Text> {
     )
   }
 
-  lines + ["It can take {fall.max_bruises} bruises. Get it within two columns of the child to win."]
+  (across, up) = (reach_across / meter, reach_up / meter)
+  lines + [
+    "It can take {fall.max_bruises} bruises. To win, get it within {across} m of the child to either side,",
+    "and at most {up} m up. A column is 1 m wide, and a row is 2 m tall.",
+  ]
 }
 
 table habit(zone: Zone) -> Str {

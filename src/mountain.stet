@@ -25,8 +25,8 @@ pub data Mountain { name: Text, ground: Ground, child_column: Column, max_boards
 pub type Obstacle = underground | picnic
 
 // The child catches an orange that's within this distance to either side, and this high at most.
-const reach_across = 2 * meter
-const reach_up = 3 * meter
+pub const reach_across = 2 * meter
+pub const reach_up = 3 * meter
 
 fn Corner.position(self) -> Vector { Vector { x: @column * column_width, y: @row * row_height } }
 
