@@ -76,6 +76,19 @@ test "help gives the child's reach in meters, since two columns away can be too 
   ]
 }
 
+test "an upright board gives the same fall whether it's typed as 90 or -90" {
+  answers = ["90", "-90"].map(angle => {
+    var game = Game.new()
+    for line in ["mountain 5", "board 25 11 75", "board 25 11 {angle}", "board 25 12 -45"] {
+      _ = game.answer(line)
+    }
+
+    game.answer("drop") + game.answer("ticks")
+  })
+
+  expect answers[0] == answers[1]
+}
+
 type Number = Int where 0 <= it <= 7
 type Word = drop | ticks | look | hint | mountains | next | clear | help
 type Step = say(Word) | add(Board) | shift(Number, Board) | remove(Number) | go(Number)
