@@ -41,3 +41,10 @@ pub fn Board.line(self) -> Segment {
   half = Vector { x: half_rises[6 - notch], y: @angle.sign() * half_rises[notch] }
   Segment { from: @middle().minus(half), to: @middle().plus(half) }
 }
+
+// Boards that lie in the same place are equal, so a fall can't depend on how one was typed.
+pub proof fn same_place_is_same_board(a: Board, b: Board) {
+  claim if a.line() == b.line() or a.line() == Segment { from: b.line().to, to: b.line().from } {
+    a == b
+  }
+}
