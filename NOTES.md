@@ -26,7 +26,7 @@
 - The orange turns back just short of what it hits. That's under a millimeter, unless it's skimming another surface, when it can be a few centimeters.
 - The child catches the orange at any speed, if a tick or a bounce leaves it within two meters to either side and at most three meters up. A fourth bruise there still squashes it.
 - A drop is lost if the orange leaves either side of the picture, stays in one spot for three seconds in one condition or for ten in any, or is still going after two minutes. One spot is 5 cm each way.
-- A board is six meters long, and its angle is a multiple of 15 degrees. Boards may cross each other, be partly buried or stick out of the picture. One can't be wholly buried, even with its tip at the surface, or go through the picnic.
+- A board is six meters long, and its angle is a multiple of 15 degrees. One that's typed as -90 is listed as 90. Boards may cross each other, be partly buried or stick out of the picture. One can't be wholly buried, even with its tip at the surface, or go through the picnic.
 - Removing a board renumbers the ones after it.
 - Any mountain can be played at any time. Each keeps its boards and best drop until the program ends, and nothing is saved.
 - The picture shows the orange in its own cell, or one row up if that cell is the top one of the ground. On the face of a cliff, it's drawn over the ground.

@@ -11,8 +11,8 @@ pub const row_height = 2 * meter
 pub type Column = Int where 0 <= it < columns
 pub type Row = Int where 0 <= it < rows  // Row 0 is the lowest.
 
-// In degrees from level. A positive angle rises to the right.
-pub type Angle = Int where -90 <= it <= 90 and it % 15 == 0
+// In degrees from level. A positive angle rises to the right, and upright is always 90.
+pub type Angle = Int where -90 < it <= 90 and it % 15 == 0
 
 pub fn cell_center(column: Int, row: Int) -> Vector {
   Vector { x: column * column_width + column_width / 2, y: row * row_height + row_height / 2 }

@@ -1,5 +1,5 @@
 test "a board is six meters long, centered on its cell and at the angle that was asked for" {
-  angle = 15 * each(-6..=6)
+  angle = 15 * each(-5..=6)
   line = Board { column: 10, row: 3, angle }.line()
   span = line.to.minus(line.from)
   expect line.from.plus(line.to) == Vector { x: 21 * meter, y: 14 * meter }

@@ -59,6 +59,11 @@ fn parse_board(column: Str, row: Str, angle: Str) -> Board {
   Board {
     column: Column.of(column.to_int() else fail Mistake.bad_column) else fail Mistake.bad_column,
     row: Row.of(row.to_int() else fail Mistake.bad_row) else fail Mistake.bad_row,
-    angle: Angle.of(angle.to_int() else fail Mistake.bad_angle) else fail Mistake.bad_angle,
+    angle: parse_angle(angle) else fail Mistake.bad_angle,
   }
+}
+
+fn parse_angle(word: Str) -> Angle? {
+  degrees = try word.to_int()
+  Angle.of(if degrees == -90 { 90 } else { degrees })
 }

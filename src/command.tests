@@ -4,6 +4,11 @@ test "any board can be typed" (plank: Board, number: Int) {
   expect parse("move {number} {place}") == :move_board(number, plank)
 }
 
+test "-90 is another way to type an upright board" {
+  expect parse("board 7 14 -90") == :add_board(Board { column: 7, row: 14, angle: 90 })
+  expect parse("move 1 7 14 -90") == parse("move 1 7 14 90")
+}
+
 test "case and spacing don't matter" {
   expect parse("  DROP\t") == :drop
   expect parse("Remove   2") == :remove_board(2)

@@ -16,7 +16,7 @@ type Choice {
   when: u8,
   across: Int where -3 <= it <= 3,
   up: Int where -1 <= it <= 1,
-  notch: Int where -6 <= it <= 6,
+  notch: Int where -5 <= it <= 6,
 }
 
 fn layout(land: Mountain, choices: [Choice]) -> List<Board> {
@@ -135,7 +135,7 @@ test "an orange that's wedged between a board and a cliff shows no speed" {
 }
 
 test "an orange in a narrow crack doesn't gather speed while it lies there" {
-  expect_believable(puzzles[3].mountain, [plank(40, 3, -45), plank(46, 4, -90)])
+  expect_believable(puzzles[3].mountain, [plank(40, 3, -45), plank(46, 4, 90)])
 }
 
 test "an orange that lands on an open slope as a tick ends rolls on" {

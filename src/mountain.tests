@@ -86,7 +86,7 @@ test "every board on every mountain is refused as underground exactly if none of
   land = each(puzzles).mountain
   for column in 0..columns {
     for row in 0..rows {
-      for notch in -6..=6 {
+      for notch in -5..=6 {
         plank = Board { column, row, angle: 15 * notch }
         expect (land.obstacle_to(plank) == :underground) == not shows(land, plank.line())
       }
@@ -104,7 +104,7 @@ test "no board that's allowed comes within a millimeter of where the orange star
 
   for column in 0..9 {
     for row in 0..rows {
-      for notch in -6..=6 {
+      for notch in -5..=6 {
         plank = Board { column, row, angle: 15 * notch }
         if cross.any(arm => arm.touches(plank.line())) {
           expect land.obstacle_to(plank) is not none

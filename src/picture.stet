@@ -32,7 +32,7 @@ table raised_half(steepness: Int) -> List<(Int, Int)> {
 table board_symbols(angle: Int) -> (u8, u8) {
   0         => ('=', '=')
   15 or -15 => ('_', '"')
-  90 or -90 => ('|', '|')
+  90        => ('|', '|')
   30..=75   => ('/', '/')
   else      => ('\\', '\\')
 }
