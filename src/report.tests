@@ -1,4 +1,4 @@
-import ./samples { cliff, hillside }
+import ./samples { cliff, corner, hillside }
 
 fn told(mountain: Mountain, boards: [Board]) -> List<Text> {
   story(mountain, boards, fall.trace(mountain, boards))
@@ -38,6 +38,33 @@ test "a lost orange" {
     "Bruises: 0. Condition: warm. Landing place: beyond the right edge.",
     "The orange is lost. The child is still waiting.",
   ]
+}
+
+test "an orange that slides back over the left edge" {
+  ground = [corner(0, 7, :snow), corner(0, 8, :snow), corner(10, 11, :snow), corner(72, 1, :snow)]
+  expect told(Mountain { ..hillside(), ground }, [])[1..] == [
+    "Bruises: 0. Condition: frozen. Landing place: beyond the left edge.",
+    "The orange is lost. The child is still waiting.",
+  ]
+}
+
+// The snow falls one in five, which just makes up for a frozen orange's grip, so it creeps.
+test "an orange that's still going after two minutes" {
+  ground = [
+    corner(0, 20, :desert),
+    corner(4, 20, :desert),
+    corner(16, 8, :snow),
+    corner(26, 7, :desert),
+    corner(38, 10, :desert),
+    corner(46, 19, :desert),
+    corner(72, 19, :desert),
+  ]
+
+  land = Mountain { ..hillside(), ground }
+  boards = [Board { column: 14, row: 15, angle: 0 }]
+  expect fall.trace(land, boards).last.tick == 120 * ticks_per_second
+  expect told(land, boards).last()
+    == "The orange is still going after two minutes, and the child goes home."
 }
 
 test "the ticks show position and speed as whole numbers" {
