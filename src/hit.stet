@@ -146,13 +146,10 @@ pub fn Hit.onward(self, numerator: Int, denominator: Int) -> Vector {
   claim keeps_its_side(@wall, @before.position, result)
 
   (outward, _) = axes(@wall, @before.position, @before.velocity)
-  spec out = Direction { x: outward.x, y: outward.y }
-  prove facing(@wall, @before) == out
-
   var move = @after.scaled(numerator, denominator)
   if move.dot(outward) < 0 {
     move = @after.scaled_toward(numerator, denominator, outward)
-    proof rounded_away(out, @after, numerator, denominator, move)
+    proof rounded_away(facing(@wall, @before), @after, numerator, denominator, move)
   }
 
   proof outward_keeps_side(@wall, @before, move)

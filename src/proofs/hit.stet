@@ -167,9 +167,6 @@ proof fn rounded_away(
   require (move.x * denominator - after.x * numerator) * out.x >= 0
   require (move.y * denominator - after.y * numerator) * out.y >= 0
   claim out.dot(move) >= 0
-
-  prove out.dot(after) >= 0 by { unfold leaves_the_wall(after, out) }
-  prove out.dot(move) * denominator >= out.dot(after) * numerator
 }
 
 proof fn outward_keeps_side(wall: Segment, orange: Snapshot, move: Vector) {
