@@ -32,8 +32,16 @@ test "a board can't be wholly underground or through the picnic" {
 }
 
 test "a buried board is refused even if its tip just touches the surface" {
-  (number, column, row, angle) = each((2, 34, 9, 90), (3, 46, 3, 90), (0, 2, 16, 60))
+  (number, column, row, angle) =
+    each((2, 34, 9, 90), (3, 46, 3, 90), (0, 2, 16, 60), (0, 2, 13, 60))
   expect puzzles[number].mountain.obstacle_to(Board { column, row, angle }) == :underground
+}
+
+// At a sheer cliff, height_at gives the foot, but a point on the face isn't in the air.
+fn is_on_a_cliff(land: Mountain, point: Vector) -> Bool {
+  land.slopes().any(slope => {
+    slope.from.x == point.x == slope.to.x and point.y <= max(slope.from.y, slope.to.y)
+  })
 }
 
 // Looks at a point in every 10 cm of a board, and doesn't use the test of whether segments touch.
@@ -45,7 +53,11 @@ test "a board is refused if it's well buried, and not if it shows" (which: u8, p
     .filter(point => meter / 10 <= point.x < 72 * meter - meter / 10)
 
   is_refused = land.obstacle_to(plank) == :underground
-  if points.any(point => point.y > land.height_at(point.x) + 10) { expect not is_refused }
+  if points.any(
+    point => point.y > land.height_at(point.x) + 10 and not is_on_a_cliff(land, point)
+  ) {
+    expect not is_refused
+  }
 
   nudges = [Vector { x: -meter / 10, y: meter / 10 }, Vector { x: meter / 10, y: meter / 10 }]
   if points.size == 61
