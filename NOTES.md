@@ -1,7 +1,11 @@
 # Notes
 
 ## Open questions
-- Can the orange have two conditions at once? SPEC.md says that it "keeps each condition for a while". Here it has one at a time, and a new zone takes over only when the old condition has worn off. So a quick orange can cross a narrow forest and never get wet.
+- Can the orange have two conditions at once? SPEC.md says that it "keeps each condition for a while". Here it has one at a time, and a new zone takes over only when the old condition has worn off. So a quick orange can cross a forest and never get wet, as it does in four of the six layouts that the hints give. A zone could instead take over as soon as it's entered, and the mountains would need new solutions.
+- Should the child catch an orange that's only in reach between two ticks? Here it doesn't. On mountain 2, `board 31 13 15` cuts 15 cm into a corner of the reach, and loses. Checking the whole path would make such drops wins.
+- Should being wedged bruise? Here it doesn't. On mountain 2, with `board 4 18 -45` and `board 67 5 -15`, the orange rolls into a crack at 18 m/s and stops dead unharmed. The speed that it loses could count as a hit.
+- May a board go through the child? Here it may, and the child reaches through boards. On mountain 2, `board 44 11 -75` and `board 46 2 -30` win that way. Such a board could be refused, like one through the picnic.
+- Is it close enough that a skimming orange can turn back about 3 cm short of what it hits? It's rare, and only `ticks` shows it. Closing the gap would move many other falls slightly.
 - What does "survives" mean? Here the orange can take three bruises, and the fourth squashes it.
 - Are the mountains a fixed set? Here they are, and each is made by hand.
 
@@ -22,7 +26,7 @@
 - Boards and the ground give the same bounce. Only the orange's condition changes it.
 - A wet orange sticks to slopes of up to 45 degrees, and slides down one of 60 or more.
 - Only the speed at right angles to a surface bruises. A hit at twice the bruising speed leaves two bruises, and so on.
-- An orange that hits something eight times in one tick is wedged, and stops dead. It may then slide or roll on from rest.
+- An orange that hits something eight times in one tick is wedged, and stops dead. That takes a corner between two surfaces. It may then slide or roll on from rest.
 - The orange turns back just short of what it hits. That's under a millimeter, unless it's skimming another surface, when it can be a few centimeters.
 - The child catches the orange at any speed, if a tick or a bounce leaves it within two meters to either side and at most three meters up. A fourth bruise there still squashes it.
 - A drop is lost if the orange leaves either side of the picture, stays in one spot for three seconds in one condition or for ten in any, or is still going after two minutes. One spot is 5 cm each way.

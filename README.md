@@ -55,12 +55,12 @@ Type `drop` to let the orange go, `board COLUMN ROW ANGLE` to set a board, `hint
 These hold for every fall, with any boards.
 
 - **It never skips through anything.** The orange's path, from the picnic to its landing place, never touches or crosses a board or the ground, at any speed. The positions recorded for each tick lie along that path, in order. A board is centered where you set it, but its length and angle are only tested.
-- **The same boards give the same fall,** in whatever order they're set. A fall is traced in whole numbers, with no clock and no randomness.
-- **Speeds agree with positions.** Only gravity and hits change the speed. A tick with no hit moves the orange by exactly the speed recorded for it. Between hits it goes no farther across or up than its speed allows, and never against it, but just how far is only tested. An orange that's wedged, with eight hits in one tick, has no speed.
+- **The same boards give the same fall,** in whatever order they're set. Two boards that lie in the same place are the same board. A fall is traced in whole numbers, with no clock and no randomness.
+- **Speeds agree with positions.** Only gravity and hits change the speed. A tick with no hit moves the orange by exactly the speed recorded for it. Between hits it goes no farther across or up than its speed allows, and never against it, but just how far is only tested. An orange that's wedged, with eight hits in one tick, has no speed. That takes two surfaces, since none is hit twice running in a tick, leaving aside a hit on its very tip.
 - **Every hit bruises by the table above,** according to its speed at right angles to the surface, or head on at a board's tip. A fall's bruises are its hits' and no others. Each hit names one of your boards or the ground, but that the orange is really there is only tested.
 - **Every hit bounces as its condition says,** at any angle. A frozen orange gets back at least 70% of a speed of 4 m/s or more. A wet one doesn't bounce, and stops dead unless the hit is a glancing one. A warm one gets back at most a quarter, and loses at most a twentieth of the hit's speed from its roll. For those two, rounding is allowed 2.5 cm/s. No hit adds more speed than 0.1% and 0.1 m/s.
 - **Conditions follow the zones** in every tick, and linger for just the times in the table.
-- **Every drop ends,** within two minutes. It's a win exactly when it ends in the child's reach with at most three bruises, and it ends with the first tick that leaves it in reach. It only counts as stopped after three seconds in one spot and one condition, or ten in one spot. How far the child reaches is only tested, and so is that a catch or a squash in the middle of a tick is noticed at once.
+- **Every drop ends,** within two minutes. It's a win exactly when it ends in the child's reach with at most three bruises, and it ends with the first tick that leaves it in reach. It only counts as stopped after three seconds in one spot and one condition, or ten in one spot. How far the child reaches is only tested, and so is that a bounce in reach or a fourth bruise ends the drop in the middle of a tick. An orange that flies in and out of reach within one tick isn't caught.
 
 And of the game:
 
@@ -72,7 +72,8 @@ And of the game:
 ## What's only tested
 - Whole falls are believable. With generated layouts, the orange never stops in midair, shows a speed while it lies still, or runs out of time. It never climbs more than 1 cm higher than the least energy that it has had allows, and its energy never rises by more than 10 cm of height before the last tick.
 - Every mountain can be won without a bruise, and the hints lead to a win from any layout.
-- All that's printed and read: that the picture and `ticks` show the recorded positions and speeds, the report, and the reading of commands.
+- A board is refused as underground exactly if none of it shows. That's tried for every board on every mountain.
+- All that's printed and read: that `ticks` shows the recorded positions and speeds, that the picture shows them to within a row, the report, and the reading of commands.
 
 ## What's checked at run time
 Overflow and indexes are checked where they aren't proved, as is that a wall that's hit is at least a meter long. So the proofs are about calls that don't panic.
