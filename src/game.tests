@@ -89,6 +89,42 @@ test "an upright board gives the same fall whether it's typed as 90 or -90" {
   expect answers[0] == answers[1]
 }
 
+// The answers to drop and to ticks, in a new game.
+fn dropped(mountain_number: Int, boards: [Str]) -> (List<Text>, List<Text>) {
+  var game = Game.new()
+  _ = game.answer("mountain {mountain_number}")
+  for place in boards { _ = game.answer("board {place}") }
+  answer = game.answer("drop")
+  (answer, game.answer("ticks"))
+}
+
+// The last line's tick, x and y.
+fn last_tick(ticks: [Text]) -> List<Int> {
+  ticks[ticks.size - 1].words().filter_map(word => word.to_int()).first_items(3)
+}
+
+test "the child catches an orange that flies in and out of reach within one tick" {
+  (answer, ticks) = dropped(2, ["31 13 15"])
+  expect answer.has("Bruises: 0. Condition: warm. Landing place: column 49, row 2, in the desert.")
+  expect answer.has("The child catches a perfect orange. You win!")
+  expect last_tick(ticks) == [132, 495_805, 40_240]
+}
+
+test "an orange that's caught in passing doesn't go on to hit the ground" {
+  (answer, ticks) = dropped(2, ["30 13 -75"])
+  expect answer.has("Bruises: 1. Condition: warm. Landing place: column 49, row 2, in the desert.")
+  expect is_win(answer) and not answer.any(line => line.contains("11.70 s"))
+  expect last_tick(ticks)[0] == 231
+}
+
+test "an orange that stops 7 cm short of the reach loses" {
+  (answer, _) = dropped(2, ["37 11 60"])
+  expect answer.last_items(2) == [
+    "Bruises: 3. Condition: warm. Landing place: column 45, row 1, in the desert.",
+    "The orange has stopped. The child is still waiting.",
+  ]
+}
+
 type Number = Int where 0 <= it <= 7
 type Word = drop | ticks | look | hint | mountains | next | clear | help
 type Step = say(Word) | add(Board) | shift(Number, Board) | remove(Number) | go(Number)
