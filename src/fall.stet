@@ -5,7 +5,7 @@ import ./board { Board, column_width, columns }
 import ./condition { Peel, Zone, meter_per_second, ticks_per_second }
 import ./geometry { Segment, Vector, exact_side, is_part_of_step, keeps_its_side, meter }
 import ./hit { Hit }
-import ./mountain { Mountain }
+import ./mountain { Mountain, touches_reach }
 import ./snapshot { Snapshot }
 import ./trail { Trail, stays_clear, whole }
 
@@ -73,9 +73,10 @@ pub fn trace(mountain: Mountain, boards: [Board]) -> Fall uses nothing {
   // Every hit is on one of these boards, or on the ground.
   claim every touch in result.hits { is_on_a_wall(touch, boards, mountain.slopes()) }
 
-  // A win is an orange that's in the child's reach and isn't squashed.
+  // A win is an orange whose path touches the child's reach, and that isn't squashed.
   claim (result.ending == :caught)
-    == (result.bruises <= 3 and mountain.is_in_reach(result.last.position))
+    == (result.bruises <= 3
+      and is_reached_by(result.last.path_index, result.path, mountain.child_feet()))
 
   // The fall ends with the first tick that leaves the orange in reach, or out of the picture.
   claim every at in result.snapshots[..result.last.tick] {
@@ -108,7 +109,8 @@ fn trace_in_order(mountain: Mountain, boards: [Board]) -> Fall {
   claim every plank in boards { stays_clear(result.path, plank.line()) }
   claim every slope in mountain.slopes() { stays_clear(result.path, slope) }
   claim (result.ending == :caught)
-    == (result.bruises <= 3 and mountain.is_in_reach(result.last.position))
+    == (result.bruises <= 3
+      and is_reached_by(result.last.path_index, result.path, mountain.child_feet()))
   claim every touch in result.hits { is_on_a_wall(touch, boards, mountain.slopes()) }
 
   var orange = Orange.new(mountain, boards)

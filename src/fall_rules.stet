@@ -83,6 +83,13 @@ spec fn follows_zone(start: Snapshot, end: Snapshot, mountain: Mountain) -> Bool
   }
 }
 
+// The path has touched the child's reach by the time that it gets to its point at `index`.
+spec fn is_reached_by(index: Int, path: [Vector], feet: Vector) -> Bool {
+  any i in 0..min(index + 1, path.size) {
+    touches_reach(Segment { from: path[max(i - 1, 0)], to: path[i] }, feet)
+  }
+}
+
 spec fn is_in_picture(at: Snapshot) -> Bool { 0 <= at.position.x < 72 * meter }
 
 // For this many ticks, the orange has stayed within 5 cm each way of where it was before them.

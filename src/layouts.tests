@@ -172,8 +172,50 @@ test "each mountain's winning fall is believable" {
   expect_believable(puzzle.mountain, puzzle.solution)
 }
 
+// Few falls cut a corner of the reach where the child really stands, so this tries every column.
+test "wherever the child stands, the first move that touches the reach ends the fall" (
+  which: u8,
+  choices: [Choice; 3],
+) {
+  land = puzzles[Int(which) % puzzles.size].mountain
+  boards = layout(land, choices)
+  for child_column in 0..72 {
+    moved = Mountain { ..land, child_column }
+    expect_to_end_on_touching_the_reach(moved, fall.trace(moved, boards))
+  }
+}
+
+// Cuts off what's beyond each edge of the reach, and sees whether any of the move is left. Works in
+// floats, and shares nothing with the code that it checks.
+fn comes_in_reach(feet: Vector, from: Vector, to: Vector) -> Bool {
+  (a, b) = (from.minus(feet), to.minus(feet))
+  var first = 0.0, last = 1.0
+  for (start, end, edge) in [(a.x, b.x, 20_000), (-a.x, -b.x, 20_000), (a.y, b.y, 30_000)] {
+    if start > edge and end > edge { return false }
+    if start > edge { first = max(first, F64(edge - start) / F64(end - start)) }
+    if end > edge { last = min(last, F64(edge - start) / F64(end - start)) }
+  }
+
+  first <= last
+}
+
+fn expect_to_end_on_touching_the_reach(land: Mountain, traced: Fall) {
+  path = traced.path
+  var is_reached = false
+  for i, point in path {
+    expect not is_reached
+    is_reached = comes_in_reach(land.child_feet(), path[max(i - 1, 0)], point)
+  }
+
+  expect (traced.ending == :caught) == (is_reached and traced.bruises <= 3)
+  if is_reached {
+    expect traced.hits.count(touch => touch.before.path_index == path.size - 1) <= 1
+  }
+}
+
 fn expect_believable(land: Mountain, boards: [Board]) {
   traced = fall.trace(land, boards)
+  expect_to_end_on_touching_the_reach(land, traced)
   expect_no_energy_from_nowhere(traced)
   expect_conditions_to_come_from_zones(land, traced)
   expect_no_speed_while_lying_still(traced)

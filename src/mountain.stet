@@ -93,6 +93,19 @@ pub fn Mountain.is_in_reach(self, point: Vector) -> Bool {
   offset.x.abs() <= reach_across and offset.y <= reach_up
 }
 
+// Some point of the move is in reach of a child whose feet are there.
+pub spec fn touches_reach(move: Segment, feet: Vector) -> Bool {
+  any i: Int, n: Int { is_in_reach_at(move, feet, i, n) }
+}
+
+// The point i/n of the way along the move, whose coordinates needn't be whole, is within two meters
+// to either side and at most three meters up.
+spec fn is_in_reach_at(move: Segment, feet: Vector, i: Int, n: Int) -> Bool {
+  across = (n - i) * move.from.x + i * move.to.x - n * feet.x
+  up = (n - i) * move.from.y + i * move.to.y - n * feet.y
+  n > 0 and 0 <= i <= n and -2 * meter * n <= across <= 2 * meter * n and up <= 3 * meter * n
+}
+
 // Part of a board may be buried, so that it can be a ramp, but not all of it.
 pub fn Mountain.obstacle_to(self, plank: Board) -> Obstacle? {
   breaks_surface = @slopes().any(slope => sticks_out(plank.line(), slope))
