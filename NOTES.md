@@ -2,7 +2,6 @@
 
 ## Open questions
 - Can the orange have two conditions at once? SPEC.md says that it "keeps each condition for a while". Here it has one at a time, and a new zone takes over only when the old condition has worn off. So a quick orange can cross a forest and never get wet, as it does in four of the six layouts that the hints give. A zone could instead take over as soon as it's entered, and the mountains would need new solutions.
-- Should the child catch an orange that's only in reach between two ticks? Here it doesn't. On mountain 2, `board 31 13 15` cuts 15 cm into a corner of the reach, and loses. Checking the whole path would make such drops wins.
 - Should being wedged bruise? Here it doesn't. On mountain 2, with `board 4 18 -45` and `board 67 5 -15`, the orange rolls into a crack at 18 m/s and stops dead unharmed. The speed that it loses could count as a hit.
 - May a board go through the child? Here it may, and the child reaches through boards. On mountain 2, `board 44 11 -75` and `board 46 2 -30` win that way. Such a board could be refused, like one through the picnic.
 - Is it close enough that a skimming orange can turn back about 3 cm short of what it hits? It's rare, and only `ticks` shows it. Closing the gap would move many other falls slightly.
@@ -15,7 +14,7 @@
 3. Every mountain can be won with the boards that I'm given, and none can be won with no boards.
 4. The orange bounces high when frozen, sticks when wet and rolls when warm.
 5. It keeps a condition for a while after it leaves the zone that caused it, and then loses it.
-6. Every drop ends, and I win only if the orange reaches the child without being squashed.
+6. Every drop ends. I win exactly when the orange's path touches the child's reach and the orange isn't squashed, however fast it goes.
 7. The speeds that I'm shown agree with the positions, and no bounce gives the orange energy.
 8. A drop is of the boards that I've set now, and each of them is in a legal place.
 
@@ -28,7 +27,7 @@
 - Only the speed at right angles to a surface bruises. A hit at twice the bruising speed leaves two bruises, and so on.
 - An orange that hits something eight times in one tick is wedged, and stops dead. That takes a corner between two surfaces. It may then slide or roll on from rest.
 - The orange turns back just short of what it hits. That's under a millimeter, unless it's skimming another surface, when it can be a few centimeters.
-- The child catches the orange at any speed, if a tick or a bounce leaves it within two meters to either side and at most three meters up. A fourth bruise there still squashes it.
+- The child's reach is two meters to either side and at most three meters up, the very edge included. The drop ends with the first straight move that touches it, at the next bounce or the end of that tick. That's the landing place, even if it's just past the reach. That bounce's bruises count, and a fourth still squashes the orange. Nothing later counts.
 - A drop is lost if the orange leaves either side of the picture, stays in one spot for three seconds in one condition or for ten in any, or is still going after two minutes. One spot is 5 cm each way.
 - A board is six meters long, and its angle is a multiple of 15 degrees. One that's typed as -90 is listed as 90. Boards may cross each other, be partly buried or stick out of the picture. One can't be wholly buried, even with its tip at the surface, or go through the picnic.
 - Removing a board renumbers the ones after it.

@@ -60,7 +60,8 @@ These hold for every fall, with any boards.
 - **Every hit bruises by the table above,** according to its speed at right angles to the surface, or head on at a board's tip. A fall's bruises are its hits' and no others. Each hit names one of your boards or the ground, but that the orange is really there is only tested.
 - **Every hit bounces as its condition says,** at any angle. A frozen orange gets back at least 70% of a speed of 4 m/s or more. A wet one doesn't bounce, and stops dead unless the hit is a glancing one. A warm one gets back at most a quarter, and loses at most a twentieth of the hit's speed from its roll. For those two, rounding is allowed 2.5 cm/s. No hit adds more speed than 0.1% and 0.1 m/s.
 - **Conditions follow the zones** in every tick, and linger for just the times in the table.
-- **Every drop ends,** within two minutes. It's a win exactly when it ends in the child's reach with at most three bruises, and it ends with the first tick that leaves it in reach. It only counts as stopped after three seconds in one spot and one condition, or ten in one spot. How far the child reaches is only tested, and so is that a bounce in reach or a fourth bruise ends the drop in the middle of a tick. An orange that flies in and out of reach within one tick isn't caught.
+- **You win exactly when the path touches the child's reach and the orange has at most three bruises,** at any speed. The reach is 2 m to either side of the child's feet and at most 3 m above them, the edge included. The first straight move that touches it is the last, and at most one hit follows. Where the child's feet are is only tested.
+- **Every drop ends,** within two minutes. It only counts as stopped after three seconds in one spot and one condition, or ten in one spot. That a fourth bruise ends the drop at once is only tested.
 
 And of the game:
 

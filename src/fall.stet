@@ -83,6 +83,12 @@ pub fn trace(mountain: Mountain, boards: [Board]) -> Fall uses nothing {
     is_in_picture(at) and not mountain.is_in_reach(at.position)
   }
 
+  // It also ends with the first move that touches the reach.
+  claim ends_on_reaching(result.path, result.hits, mountain.child_feet())
+  claim every at in result.snapshots[..result.last.tick] {
+    not is_reached_by(at.path_index, result.path, mountain.child_feet())
+  }
+
   claim terminates
 
   // A tie between two boards goes to the earlier, which mustn't depend on which was set first.
@@ -112,6 +118,10 @@ fn trace_in_order(mountain: Mountain, boards: [Board]) -> Fall {
     == (result.bruises <= 3
       and is_reached_by(result.last.path_index, result.path, mountain.child_feet()))
   claim every touch in result.hits { is_on_a_wall(touch, boards, mountain.slopes()) }
+  claim ends_on_reaching(result.path, result.hits, mountain.child_feet())
+  claim every at in result.snapshots[..result.last.tick] {
+    not is_reached_by(at.path_index, result.path, mountain.child_feet())
+  }
 
   var orange = Orange.new(mountain, boards)
   var snapshots: List<Snapshot> = [orange.snapshot()]
@@ -134,6 +144,11 @@ fn trace_in_order(mountain: Mountain, boards: [Board]) -> Fall {
       == orange.rest_in_condition.spot
     invariant every i in 0..orange.tick {
       is_in_picture(snapshots[i]) and not mountain.is_in_reach(snapshots[i].position)
+    }
+
+    invariant ends_on_reaching(orange.trail.path, orange.hits, mountain.child_feet())
+    invariant every i in 0..orange.tick {
+      not is_reached_by(snapshots[i].path_index, orange.trail.path, mountain.child_feet())
     }
 
     orange.pass_tick(mountain, boards)
@@ -171,6 +186,7 @@ type Orange {
   hits: List<Hit> = [],
 }
   claim @bruises == @hits.sum(touch => touch.bruises)
+  claim every touch in @hits { touch.before.path_index < @trail.path.size }
 
 fn Orange.new(mountain: Mountain, boards: [Board]) -> Orange {
   start = mountain.start()
@@ -198,7 +214,7 @@ fn Orange.snapshot(self) -> Snapshot {
 // An ending that can come in the middle of a tick.
 fn Orange.sudden_ending(self, mountain: Mountain) -> Ending? {
   if @bruises > max_bruises { return :squashed }
-  if mountain.is_in_reach(@trail.position()) { return :caught }
+  if mountain.comes_in_reach(@trail.last_move()) { return :caught }
   if not (0 <= @trail.position().x < columns * column_width) { return :left_the_mountain }
   none
 }
@@ -217,6 +233,10 @@ fn Orange.pass_tick(edit self, mountain: Mountain, boards: [Board]) {
   claim @trail.walls == old @trail.walls and (old @trail.path).is_prefix_of(@trail.path)
   claim every touch in @hits {
     (old @hits).has(touch) or is_among(touch, @trail.walls, boards)
+  }
+
+  claim if not is_reached_by(old @trail.path.size - 1, old @trail.path, mountain.child_feet()) {
+    ends_on_reaching(@trail.path, @hits, mountain.child_feet())
   }
 
   claim @rest == (old @rest).after_tick_at(@trail.position())
@@ -249,6 +269,10 @@ fn Orange.fly(edit self, mountain: Mountain, boards: [Board]) {
     (old @hits).has(touch) or is_among(touch, @trail.walls, boards)
   }
 
+  claim if not is_reached_by(old @trail.path.size - 1, old @trail.path, mountain.child_feet()) {
+    ends_on_reaching(@trail.path, @hits, mountain.child_feet())
+  }
+
   spec start = @snapshot()
   @velocity.y -= gravity
   earlier_hits = @hits.size
@@ -270,6 +294,10 @@ fn Orange.fly(edit self, mountain: Mountain, boards: [Board]) {
     invariant every i in start.hit_count..@hits.size {
       at = @hits[i].before
       at.tick == @tick and at.condition == @peel.condition and flies_on(start, @hits, i, at)
+    }
+
+    invariant if not is_reached_by(start.path_index, old @trail.path, mountain.child_feet()) {
+      not is_reached_by(@trail.path.size - 1, @trail.path, mountain.child_feet())
     }
 
     contact = @trail.advance(step) else break

@@ -90,6 +90,14 @@ spec fn is_reached_by(index: Int, path: [Vector], feet: Vector) -> Bool {
   }
 }
 
+// Only the last move may touch the reach, and then only the hit that ends that move may follow it.
+spec fn ends_on_reaching(path: [Vector], hits: [Hit], feet: Vector) -> Bool {
+  not is_reached_by(path.size - 2, path, feet)
+    and if is_reached_by(path.size - 1, path, feet) {
+      every i in 0..hits.size - 1 { hits[i].before.path_index < path.size - 1 }
+    }
+}
+
 spec fn is_in_picture(at: Snapshot) -> Bool { 0 <= at.position.x < 72 * meter }
 
 // For this many ticks, the orange has stayed within 5 cm each way of where it was before them.

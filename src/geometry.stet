@@ -103,6 +103,12 @@ fn Segment.has_on_one_side(self, other: Segment) -> Bool {
   (first > 0 and second > 0) or (first < 0 and second < 0)
 }
 
+// Whether the segment goes from one side of the point to the other, below it or through it.
+pub fn Segment.passes_under(self, point: Vector) -> Bool {
+  (@from.x < point.x < @to.x and @side(point) >= 0)
+    or (@to.x < point.x < @from.x and @side(point) <= 0)
+}
+
 // The point i/n of the way along a is the point j/n of the way along b. Segments with whole-number
 // ends that meet at all do so at such a point, though its coordinates needn't be whole.
 spec fn meet_at(a: Segment, b: Segment, i: Int, j: Int, n: Int) -> Bool {

@@ -1,4 +1,6 @@
 // A mountain seen from the side, with the picnic at the top left and the child at the bottom.
+part proofs/mountain
+
 import ./board { Board, Column, column_width, columns, row_height, rows }
 import ./condition { Zone }
 import ./geometry { Segment, Vector, meter }
@@ -93,14 +95,31 @@ pub fn Mountain.is_in_reach(self, point: Vector) -> Bool {
   offset.x.abs() <= reach_across and offset.y <= reach_up
 }
 
+// A move that starts and ends out of reach can only touch the reach by crossing one of its sides.
+pub fn Mountain.comes_in_reach(self, move: Segment) -> Bool {
+  claim result == touches_reach(move, @child_feet())
+  claim if @is_in_reach(move.to) { result }
+
+  feet = @child_feet()
+  proof touched_at_an_end_or_a_side(move, feet)
+  @is_in_reach(move.from)
+    or @is_in_reach(move.to)
+    or move.passes_under(feet.plus(Vector { x: -reach_across, y: reach_up }))
+    or move.passes_under(feet.plus(Vector { x: reach_across, y: reach_up }))
+}
+
 // Some point of the move is in reach of a child whose feet are there.
 pub spec fn touches_reach(move: Segment, feet: Vector) -> Bool {
-  any i: Int, n: Int { is_in_reach_at(move, feet, i, n) }
+  opaque
+  any part: Fraction { is_in_reach_at(move, feet, part) }
 }
+
+spec data Fraction { i: Int, n: Int }
 
 // The point i/n of the way along the move, whose coordinates needn't be whole, is within two meters
 // to either side and at most three meters up.
-spec fn is_in_reach_at(move: Segment, feet: Vector, i: Int, n: Int) -> Bool {
+spec fn is_in_reach_at(move: Segment, feet: Vector, part: Fraction) -> Bool {
+  Fraction { i, n } = part
   across = (n - i) * move.from.x + i * move.to.x - n * feet.x
   up = (n - i) * move.from.y + i * move.to.y - n * feet.y
   n > 0 and 0 <= i <= n and -2 * meter * n <= across <= 2 * meter * n and up <= 3 * meter * n

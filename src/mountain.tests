@@ -24,6 +24,23 @@ test "the child reaches two meters to each side, and three meters up" {
   expect not hillside().is_in_reach(feet.plus(Vector { x: 0, y: 3 * meter + 1 }))
 }
 
+test "a move that only grazes the edge of the reach comes in reach, and one a unit away doesn't" {
+  side = each(-1, 1)
+  (x1, y1, x2, y2) = each(
+    (19_000, 31_000, 21_000, 29_000),   // Through a corner.
+    (-50_000, 30_000, 50_000, 30_000),  // Along the top.
+    (20_000, 50_000, 20_000, 10_000),   // Down a side.
+    (20_000, 30_000, 20_000, 30_000),   // Lying still.
+  )
+
+  gap = each(0, 1)
+  feet = hillside().child_feet()
+  a = feet.plus(Vector { x: side * (x1 + gap), y: y1 + gap })
+  b = feet.plus(Vector { x: side * (x2 + gap), y: y2 + gap })
+  move = each(Segment { from: a, to: b }, Segment { from: b, to: a })
+  expect hillside().comes_in_reach(move) == (gap == 0)
+}
+
 test "a board can't be wholly underground or through the picnic" {
   expect hillside().obstacle_to(Board { column: 60, row: 0, angle: 0 }) == :underground
   expect hillside().obstacle_to(Board { column: 60, row: 0, angle: 45 }) is none

@@ -28,9 +28,15 @@ pub fn Trail.new(take walls: List<Segment>, start: Vector) -> Trail {
 
 pub fn Trail.position(self) -> Vector { @path[@path.size - 1] }
 
+// Before the orange has moved, this is just the point where it starts.
+pub fn Trail.last_move(self) -> Segment {
+  Segment { from: @path[max(@path.size - 2, 0)], to: @position() }
+}
+
 // Moves by `step`, or else to just short of the first wall in the way.
 pub fn Trail.advance(edit self, step: Vector) -> Contact? {
   claim @walls == old @walls and (old @path).is_prefix_of(@path)
+  claim @path.size <= old @path.size + 1
   claim if result is none { @path == old @path + [(old self).position().plus(step)] }
   claim is_part_of_step((old self).position(), @position(), step)
   claim if result is some(contact) { 0 <= contact.part <= whole }
