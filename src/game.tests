@@ -125,6 +125,46 @@ test "an orange that stops 7 cm short of the reach loses" {
   ]
 }
 
+test "an orange that's stopped dead from 16 m/s gets two bruises" {
+  (answer, _) = dropped(2, ["67 5 -15"])
+  expect answer.count(line => line.contains("wedged")) == 1
+  expect answer.last_items(4) == [
+    "  6.30 s  column 67, row 5   hits board 1 at 0 m/s",
+    "  6.30 s  column 67, row 5   is wedged at 16 m/s: 2 bruises",
+    "Bruises: 3. Condition: warm. Landing place: column 67, row 5, in the desert.",
+    "The orange has stopped. The child is still waiting.",
+  ]
+}
+
+test "a dead stop that leaves the fourth bruise squashes the orange there and then" {
+  (answer, ticks) = dropped(2, ["57 7 -45", "67 5 -15"])
+  expect answer.last_items(3) == [
+    "  6.60 s  column 67, row 5   is wedged at 10 m/s: 1 bruise",
+    "Bruises: 4. Condition: warm. Landing place: column 67, row 5, in the desert.",
+    "The orange is squashed. The child is still waiting.",
+  ]
+
+  expect last_tick(ticks)[0] == 132
+}
+
+test "a dead stop's bruise is added to a hit's" {
+  (answer, _) = dropped(5, ["31 9 -45"])
+  expect answer.last_items(3) == [
+    "  3.75 s  column 29, row 10  is wedged at 10 m/s: 1 bruise",
+    "Bruises: 2. Condition: warm. Landing place: column 29, row 10, in the desert.",
+    "The orange has stopped. The child is still waiting.",
+  ]
+}
+
+test "a dead stop from 1 m/s is told, though it leaves no bruise" {
+  (answer, _) = dropped(4, ["32 9 -45"])
+  expect answer.last_items(3) == [
+    "  4.15 s  column 33, row 9   is wedged at 1 m/s",
+    "Bruises: 0. Condition: warm. Landing place: column 33, row 9, in the desert.",
+    "The orange has stopped. The child is still waiting.",
+  ]
+}
+
 type Number = Int where 0 <= it <= 7
 type Word = drop | ticks | look | hint | mountains | next | clear | help
 type Step = say(Word) | add(Board) | shift(Number, Board) | remove(Number) | go(Number)
