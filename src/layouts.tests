@@ -213,8 +213,57 @@ fn expect_to_end_on_touching_the_reach(land: Mountain, traced: Fall) {
   }
 }
 
+// Few generated layouts wedge the orange hard, so this makes cracks all along the ground.
+test "whichever board meets the ground, the report accounts for every bruise" {
+  land = each(puzzles).mountain
+  for column in 5..72 {
+    surface = land.height_at(column * meter) / (2 * meter)
+    for row in surface - 1..=surface + 1 {
+      for notch in -5..=6 {
+        piece = plank(column, row, 15 * notch)
+        if land.obstacle_to(piece) is not none { continue }
+        expect_bruises_to_add_up(land, [piece], fall.trace(land, [piece]))
+      }
+    }
+  }
+}
+
+// Works out the bruises from the speeds alone: each hit's, and whatever a tick loses after its
+// hits.
+fn expect_bruises_to_add_up(land: Mountain, boards: [Board], traced: Fall) {
+  var bruises = 0, stops = List<Int>()
+  for i in 1..traced.snapshots.size {
+    (start, end) = (traced.snapshots[i - 1], traced.snapshots[i])
+    firmness = [15, 12, 8][Int(end.condition)]
+    hits = traced.hits[start.hit_count..end.hit_count]
+    expect bruises <= 3
+    bruises += hits.sum(touch => touch.speed / 500 / firmness)
+
+    lost = distance(hits.last()?.after else continue, end.velocity) / 500.0
+    speed = lost.floor().to_int() else panic("a speed is finite")
+    is_over = bruises > 3
+      or comes_in_reach(land.child_feet(), traced.path[max(end.path_index - 1, 0)], end.position)
+      or not (0 <= end.position.x < 72 * meter)
+    if speed >= 1 and not is_over {
+      bruises += speed / firmness
+      stops.push(speed)
+    }
+  }
+
+  expect traced.bruises == bruises
+  events = report.story(land, boards, traced).filter(line => line.contains(" s  column "))
+  expect events.filter_map(line => number_after(": ", line)).sum() == bruises
+  expect events.filter_map(line => number_after("is wedged at ", line)) == stops
+}
+
+fn number_after(label: Str, line: Str) -> Int? {
+  (_, rest) = line.cut_text(label)
+  (try rest).cut(' ').0.to_int()
+}
+
 fn expect_believable(land: Mountain, boards: [Board]) {
   traced = fall.trace(land, boards)
+  expect_bruises_to_add_up(land, boards, traced)
   expect_to_end_on_touching_the_reach(land, traced)
   expect_no_energy_from_nowhere(traced)
   expect_conditions_to_come_from_zones(land, traced)
