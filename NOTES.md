@@ -2,7 +2,6 @@
 
 ## Open questions
 - Can the orange have two conditions at once? SPEC.md says that it "keeps each condition for a while". Here it has one at a time, and a new zone takes over only when the old condition has worn off. So a quick orange can cross a forest and never get wet, as it does in four of the six layouts that the hints give. A zone could instead take over as soon as it's entered, and the mountains would need new solutions.
-- Should being wedged bruise? Here it doesn't. On mountain 2, with `board 4 18 -45` and `board 67 5 -15`, the orange rolls into a crack at 18 m/s and stops dead unharmed. The speed that it loses could count as a hit.
 - May a board go through the child? Here it may, and the child reaches through boards. On mountain 2, `board 44 11 -75` and `board 46 2 -30` win that way. Such a board could be refused, like one through the picnic.
 - Is it close enough that a skimming orange can turn back about 3 cm short of what it hits? It's rare, and only `ticks` shows it. Closing the gap would move many other falls slightly.
 - What does "survives" mean? Here the orange can take three bruises, and the fourth squashes it.
@@ -17,6 +16,7 @@
 6. Every drop ends. I win exactly when the orange's path touches the child's reach and the orange isn't squashed, however fast it goes.
 7. The speeds that I'm shown agree with the positions, and no bounce gives the orange energy.
 8. A drop is of the boards that I've set now, and each of them is in a legal place.
+9. Every bruise comes from a hit or a dead stop, by the same table of speeds, and the report's lines account for all of them.
 
 ## Other rules
 - A column is one meter wide and a row is two meters tall. Rows count upward from 0.
@@ -24,8 +24,10 @@
 - A zone is a range of columns, and includes the air above it.
 - Boards and the ground give the same bounce. Only the orange's condition changes it.
 - A wet orange sticks to slopes of up to 45 degrees, and slides down one of 60 or more.
-- Only the speed at right angles to a surface bruises. A hit at twice the bruising speed leaves two bruises, and so on.
+- In a hit, only the speed at right angles to the surface bruises. A hit at twice the bruising speed leaves two bruises, and so on.
 - An orange that hits something eight times in one tick is wedged, and stops dead. That takes a corner between two surfaces. It may then slide or roll on from rest.
+- The whole speed that a wedged orange has after the eighth hit bruises it as one hit of that speed would. These bruises show as `X`, and can squash it. If the eighth hit has already ended the drop, the stop adds no bruise and no line.
+- A stop from 1 m/s or more gets a line in the report, after that tick's hits, with its speed rounded down and any bruises. A slower one gets none.
 - The orange turns back just short of what it hits. That's under a millimeter, unless it's skimming another surface, when it can be a few centimeters.
 - The child's reach is two meters to either side and at most three meters up, the very edge included. The drop ends with the first straight move that touches it, at the next bounce or the end of that tick. That's the landing place, even if it's just past the reach. That bounce's bruises count, and a fourth still squashes the orange. Nothing later counts.
 - A drop is lost if the orange leaves either side of the picture, stays in one spot for three seconds in one condition or for ten in any, or is still going after two minutes. One spot is 5 cm each way.

@@ -51,13 +51,17 @@ Type `drop` to let the orange go, `board COLUMN ROW ANGLE` to set a board, `hint
 | `^` forest | wet | sticks | 12 m/s | 2 s |
 | `:` desert | warm | rolls | 8 m/s | 1 s |
 
+An orange that's wedged in a crack stops dead, and its whole speed bruises it like a hit. The child catches one that comes in reach, even in passing.
+
 ## What's proved
 These hold for every fall, with any boards.
 
 - **It never skips through anything.** The orange's path, from the picnic to its landing place, never touches or crosses a board or the ground, at any speed. The positions recorded for each tick lie along that path, in order. A board is centered where you set it, but its length and angle are only tested.
 - **The same boards give the same fall,** in whatever order they're set. Two boards that lie in the same place are the same board. A fall is traced in whole numbers, with no clock and no randomness.
 - **Speeds agree with positions.** Only gravity and hits change the speed. A tick with no hit moves the orange by exactly the speed recorded for it. Between hits it goes no farther across or up than its speed allows, and never against it, but just how far is only tested. An orange that's wedged, with eight hits in one tick, has no speed. That takes two surfaces, since none is hit twice running in a tick, leaving aside a hit on its very tip.
-- **Every hit bruises by the table above,** according to its speed at right angles to the surface, or head on at a board's tip. A fall's bruises are its hits' and no others. Each hit names one of your boards or the ground, but that the orange is really there is only tested.
+- **Every hit bruises by the table above,** according to its speed at right angles to the surface, or head on at a board's tip. Each hit names one of your boards or the ground, but that the orange is really there is only tested.
+- **Every dead stop bruises by the same table,** according to the whole speed that the eighth hit left. A stop is left out only if that hit had already ended the drop.
+- **Every bruise comes from a hit or a dead stop,** and the bruises of the events in the report add up to the total. How those events are printed is only tested.
 - **Every hit bounces as its condition says,** at any angle. A frozen orange gets back at least 70% of a speed of 4 m/s or more. A wet one doesn't bounce, and stops dead unless the hit is a glancing one. A warm one gets back at most a quarter, and loses at most a twentieth of the hit's speed from its roll. For those two, rounding is allowed 2.5 cm/s. No hit adds more speed than 0.1% and 0.1 m/s.
 - **Conditions follow the zones** in every tick, and linger for just the times in the table.
 - **You win exactly when the path touches the child's reach and the orange has at most three bruises,** at any speed. The reach is 2 m to either side of the child's feet and at most 3 m above them, the edge included. The first straight move that touches it is the last, and at most one hit follows. Where the child's feet are is only tested.

@@ -8,6 +8,7 @@ import ./hit { Hit }
 import ./mountain { Mountain, touches_reach }
 import ./snapshot { Snapshot }
 import ./trail { Trail, stays_clear, whole }
+import ./wedge { Wedge }
 
 pub const max_bruises = 3
 pub const max_ticks = 120 * ticks_per_second
@@ -38,6 +39,7 @@ pub type Fall {
   pub readonly last: Snapshot,
   pub readonly snapshots: List<Snapshot>,
   pub readonly hits: List<Hit>,
+  pub readonly wedges: List<Wedge>,
   pub readonly path: List<Vector>,
 }
   // The snapshots, which are what the player is shown, follow the path in order from end to end.
@@ -48,8 +50,14 @@ pub type Fall {
   claim @snapshots[0].hit_count == 0 and @last.hit_count == @hits.size
   claim every i in 1..@snapshots.size { is_tick(@snapshots[i - 1], @snapshots[i], @hits) }
 
-  // Every bruise comes from a hit, and the fourth squashes the orange.
-  claim @bruises == @hits.sum(touch => touch.bruises)
+  // Each wedge is the stop after a tick's eighth hit, from the speed that this hit left.
+  claim @snapshots[0].wedge_count == 0 and @last.wedge_count == @wedges.size
+  claim every i in 1..@snapshots.size {
+    fits_its_wedge(@snapshots[i - 1], @snapshots[i], @hits, @wedges)
+  }
+
+  // Every bruise comes from a hit or a dead stop, and the fourth squashes the orange.
+  claim @bruises == @hits.sum(touch => touch.bruises) + @wedges.sum(stop => stop.bruises)
   claim (@ending == :squashed) == (@bruises > 3)
 
   // A drop is only lost in another way for a reason that the snapshots show.
@@ -89,6 +97,9 @@ pub fn trace(mountain: Mountain, boards: [Board]) -> Fall uses nothing {
     not is_reached_by(at.path_index, result.path, mountain.child_feet())
   }
 
+  // Every dead stop counts, unless the eighth hit has already ended the fall.
+  claim result.counts_every_stop(mountain.child_feet())
+
   claim terminates
 
   // A tie between two boards goes to the earlier, which mustn't depend on which was set first.
@@ -123,6 +134,8 @@ fn trace_in_order(mountain: Mountain, boards: [Board]) -> Fall {
     not is_reached_by(at.path_index, result.path, mountain.child_feet())
   }
 
+  claim result.counts_every_stop(mountain.child_feet())
+
   var orange = Orange.new(mountain, boards)
   var snapshots: List<Snapshot> = [orange.snapshot()]
   while orange.ending(mountain) is none {
@@ -151,6 +164,15 @@ fn trace_in_order(mountain: Mountain, boards: [Board]) -> Fall {
       not is_reached_by(snapshots[i].path_index, orange.trail.path, mountain.child_feet())
     }
 
+    invariant every i in 1..snapshots.size {
+      fits_its_wedge(snapshots[i - 1], snapshots[i], orange.hits, orange.wedges)
+    }
+
+    invariant every i in 1..orange.tick { counts_its_stop(snapshots[i - 1], snapshots[i]) }
+    invariant if orange.tick > 0 {
+      orange.has_counted_its_stop(snapshots[orange.tick - 1], mountain.child_feet())
+    }
+
     orange.pass_tick(mountain, boards)
     snapshots.push(orange.snapshot())
   }
@@ -161,6 +183,7 @@ fn trace_in_order(mountain: Mountain, boards: [Board]) -> Fall {
     last: orange.snapshot(),
     snapshots,
     hits: orange.hits,
+    wedges: orange.wedges,
     path: orange.trail.path,
   }
 }
@@ -184,8 +207,9 @@ type Orange {
   tick: Int = 0,
   bruises: Int = 0,
   hits: List<Hit> = [],
+  wedges: List<Wedge> = [],
 }
-  claim @bruises == @hits.sum(touch => touch.bruises)
+  claim @bruises == @hits.sum(touch => touch.bruises) + @wedges.sum(stop => stop.bruises)
   claim every touch in @hits { touch.before.path_index < @trail.path.size }
 
 fn Orange.new(mountain: Mountain, boards: [Board]) -> Orange {
@@ -208,6 +232,7 @@ fn Orange.snapshot(self) -> Snapshot {
     ticks_away: @peel.ticks_away,
     path_index: @trail.path.size - 1,
     hit_count: @hits.size,
+    wedge_count: @wedges.size,
   }
 }
 
@@ -235,8 +260,11 @@ fn Orange.pass_tick(edit self, mountain: Mountain, boards: [Board]) {
     (old @hits).has(touch) or is_among(touch, @trail.walls, boards)
   }
 
+  claim (old @wedges).is_prefix_of(@wedges)
+  claim fits_its_wedge((old self).snapshot(), @snapshot(), @hits, @wedges)
   claim if not is_reached_by(old @trail.path.size - 1, old @trail.path, mountain.child_feet()) {
     ends_on_reaching(@trail.path, @hits, mountain.child_feet())
+      and @has_counted_its_stop((old self).snapshot(), mountain.child_feet())
   }
 
   claim @rest == (old @rest).after_tick_at(@trail.position())
@@ -269,8 +297,11 @@ fn Orange.fly(edit self, mountain: Mountain, boards: [Board]) {
     (old @hits).has(touch) or is_among(touch, @trail.walls, boards)
   }
 
+  claim (old @wedges).is_prefix_of(@wedges)
+  claim fits_its_wedge((old self).snapshot(), @snapshot(), @hits, @wedges)
   claim if not is_reached_by(old @trail.path.size - 1, old @trail.path, mountain.child_feet()) {
     ends_on_reaching(@trail.path, @hits, mountain.child_feet())
+      and @has_counted_its_stop((old self).snapshot(), mountain.child_feet())
   }
 
   spec start = @snapshot()
@@ -307,7 +338,18 @@ fn Orange.fly(edit self, mountain: Mountain, boards: [Board]) {
     if @sudden_ending(mountain) is not none { break }
   }
 
-  if @hits.size - earlier_hits == max_hits_per_tick { @velocity = Vector { x: 0, y: 0 } }
+  if @hits.size - earlier_hits == max_hits_per_tick { @stop_dead(mountain) }
+}
+
+// The stop doesn't count if the last hit has already ended the fall.
+fn Orange.stop_dead(edit self, mountain: Mountain) {
+  if @sudden_ending(mountain) is none {
+    stop = Wedge.new(@snapshot())
+    @wedges.push(stop)
+    @bruises += stop.bruises
+  }
+
+  @velocity = Vector { x: 0, y: 0 }
 }
 
 fn Orange.bounce_off(edit self, wall: Segment, plank: Board?) {

@@ -128,3 +128,31 @@ test "a long fall bruises the orange in every condition" {
   fall = trace(cliff(zone, 10), [])
   expect fall.hits[0].bruises == bruises and fall.bruises >= bruises
 }
+
+// One tick of a frozen orange that rattles at 30 m/s along a slot 1 cm high, starting from x.
+fn rattled(land: Mountain, x: Int) -> Orange {
+  walls =
+    [30_000, 30_100].map(y => Segment { from: Vector { x: 0, y }, to: Vector { x: 80 * meter, y } })
+  var orange = Orange {
+    ..Orange.new(land, []),
+    trail: Trail.new(walls, Vector { x, y: 30_050 }),
+    velocity: Vector { x: 15_000, y: 6000 },
+  }
+
+  orange.fly(land, [])
+  orange
+}
+
+test "a dead stop adds nothing if the eighth hit is in reach, or out of the picture" {
+  land = cliff(:snow, 2)
+  distance = rattled(land, 0).trail.position().x
+  (edge, ending) = each((645_000, Ending.caught), (720_000, Ending.left_the_mountain))
+
+  short = rattled(land, edge - distance - 1)
+  expect (short.hits.size, short.wedges.size, short.bruises) == (8, 1, 1)
+  expect short.ending(land) is none
+
+  there = rattled(land, edge - distance)
+  expect (there.hits.size, there.wedges.size, there.bruises) == (8, 0, 0)
+  expect there.ending(land) == ending and there.velocity == Vector { x: 0, y: 0 }
+}

@@ -28,7 +28,7 @@ pub type Hit {
   claim gains_no_speed(@before.velocity, @after)
 
 // These are 15, 12 and 8 meters a second.
-spec fn bruising_speed(state: Condition) -> Int {
+pub spec fn bruising_speed(state: Condition) -> Int {
   claim result > 0
 
   match state {
@@ -109,7 +109,7 @@ spec fn gains_no_speed(before: Vector, after: Vector) -> Bool {
 
 spec fn size_of(n: Int) -> Int { max(n, -n) }
 
-spec fn squared(x: Int, y: Int) -> Int { x * x + y * y }
+pub spec fn squared(x: Int, y: Int) -> Int { x * x + y * y }
 
 pub fn Hit.new(before: Snapshot, wall: Segment, plank: Board?) -> Hit {
   require wall.to.minus(wall.from).length() >= meter

@@ -112,6 +112,7 @@ test "a fall beside a steep cliff is drawn within a row of where it was" {
 fn expect_drawn_in_place(land: Mountain, boards: [Board]) {
   traced = fall.trace(land, boards)
   bruising = traced.hits.filter(touch => touch.bruises > 0).map(touch => touch.before)
+    + traced.wedges.filter(stop => stop.bruises > 0).map(stop => stop.before)
   for i, line in picture.draw(land, boards, traced)[..22] {
     for offset, symbol in line.bytes {
       moments: List<Snapshot> = match symbol {
@@ -277,7 +278,8 @@ fn expect_believable(land: Mountain, boards: [Board]) {
 
   expect traced == fall.trace(land, boards.reversed())
   expect traced.ending != :out_of_time
-  expect traced.bruises == traced.hits.sum(hit => hit.bruises)
+  expect traced.bruises
+    == traced.hits.sum(hit => hit.bruises) + traced.wedges.sum(stop => stop.bruises)
 
   for i in 1..traced.path.size {
     expect not boards.any(piece => crosses(traced.path[i - 1], traced.path[i], piece.line()))

@@ -102,6 +102,10 @@ pub fn draw(mountain: Mountain, boards: [Board], fall: Fall?) -> List<Text> {
     for hit in traced.hits {
       if hit.bruises > 0 { canvas.mark(mountain, hit.before.position, 'X') }
     }
+
+    for stop in traced.wedges {
+      if stop.bruises > 0 { canvas.mark(mountain, stop.before.position, 'X') }
+    }
   }
 
   for index, plank in boards { canvas.write(plank.column, plank.row, "{index + 1}") }

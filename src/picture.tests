@@ -34,6 +34,18 @@ test "an orange at the foot of a steep cliff is drawn there, and not halfway up"
   expect line.starts_with(" 1 |") and line.find('@') == 4 + 40
 }
 
+test "a dead stop's bruise shows where it happened, once the orange has rolled away" {
+  oasis = puzzles[4].mountain
+  boards = [
+    Board { column: 26, row: 11, angle: -75 },
+    Board { column: 27, row: 12, angle: 60 },
+    Board { column: 21, row: 12, angle: -15 },
+  ]
+
+  // It's wedged at column 22, row 12.
+  expect draw(oasis, boards, fall.trace(oasis, boards)).has(`12 |############^^^^^^"""3X__*\2`)
+}
+
 test "each angle looks different" {
   boards = List.filled_by(9, i => Board { column: 3 + 8 * i, row: 20, angle: 15 * (i - 2) })
   expect draw(cliff(:snow, 2), boards, none)[..3].join("\n") == `

@@ -9,8 +9,7 @@ import ./snapshot { Snapshot }
 
 // What happened on the way down, and then the bruises, the condition and the landing place.
 pub fn story(mountain: Mountain, boards: [Board], traced: Fall) -> List<Text> {
-  events = condition_changes(traced) + notable_hits(boards, traced)
-  lines = events.sorted_by(event => event.at.tick).map(event => event.line())
+  lines = timeline(boards, traced).map(event => event.line())
   lines + [
     "Bruises: {traced.bruises}. Condition: {traced.last.condition.name}. "
       + "Landing place: {landing_place(mountain, traced)}.",
@@ -18,11 +17,12 @@ pub fn story(mountain: Mountain, boards: [Board], traced: Fall) -> List<Text> {
   ]
 }
 
-type Event { at: Snapshot, what: Text }
+type Event { at: Snapshot, what: Text, bruises: Int = 0 }
 
 fn Event.line(self) -> Text {
   place = "column {column_of(@at.position)}, row {row_of(@at.position)}"
-  "{seconds(@at.tick).pad_start(6)} s  {place.pad_end(17)}  {@what}"
+  damage = if @bruises > 0 { ": {@bruises.with_noun("bruise", "bruises")}" } else { "" }
+  "{seconds(@at.tick).pad_start(6)} s  {place.pad_end(17)}  {@what}{damage}"
 }
 
 fn seconds(tick: Int) -> Text {
@@ -30,7 +30,18 @@ fn seconds(tick: Int) -> Text {
   "{hundredths / 100}.{(hundredths % 100).zero_pad(2)}"
 }
 
+// Within a tick, a new condition comes first, then the hits, and then a dead stop.
+fn timeline(boards: [Board], traced: Fall) -> List<Event> {
+  // No bruise goes untold, or is told twice.
+  claim result.sum(event => event.bruises) == traced.bruises
+
+  events = condition_changes(traced) + notable_hits(boards, traced) + notable_wedges(traced)
+  events.sorted_by(event => event.at.tick)
+}
+
 fn condition_changes(traced: Fall) -> List<Event> {
+  claim result.sum(event => event.bruises) == 0
+
   var events = List<Event>()
   for run in traced.snapshots.chunks_by(snapshot => snapshot.condition) {
     verb = if run[0].tick == 0 { "slips from the picnic," } else { "is now" }
@@ -43,11 +54,13 @@ fn condition_changes(traced: Fall) -> List<Event> {
 // A rolling orange touches the surface in every tick, so only the first touch of each board and the
 // hits that bruise are told.
 fn notable_hits(boards: [Board], traced: Fall) -> List<Event> {
+  claim result.sum(event => event.bruises) == traced.hits.sum(hit => hit.bruises)
+
   var events = List<Event>(), touched = List<Board>()
   for hit in traced.hits {
     is_first_touch = hit.board is some(plank) and not touched.has(plank)
     if is_first_touch or hit.bruises > 0 {
-      events.push(Event { at: hit.before, what: describe(hit, boards) })
+      events.push(Event { at: hit.before, what: describe(hit, boards), bruises: hit.bruises })
       if hit.board is some(plank) { touched.push(plank) }
     }
   }
@@ -62,8 +75,17 @@ fn describe(hit: Hit, boards: [Board]) -> Text {
     "the ground"
   }
 
-  damage = if hit.bruises > 0 { ": {hit.bruises.with_noun("bruise", "bruises")}" } else { "" }
-  "hits {surface} at {hit.speed / meter_per_second} m/s{damage}"
+  "hits {surface} at {hit.speed / meter_per_second} m/s"
+}
+
+// An orange that lies in a crack can be wedged again in every tick, so slow stops aren't told.
+fn notable_wedges(traced: Fall) -> List<Event> {
+  claim result.sum(event => event.bruises) == traced.wedges.sum(stop => stop.bruises)
+
+  traced.wedges.filter(stop => stop.speed >= meter_per_second).map(stop => {
+    what = "is wedged at {stop.speed / meter_per_second} m/s"
+    Event { at: stop.before, what, bruises: stop.bruises }
+  })
 }
 
 fn landing_place(mountain: Mountain, traced: Fall) -> Text {

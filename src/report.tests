@@ -1,3 +1,4 @@
+import ./puzzles { puzzles }
 import ./samples { cliff, corner, hillside }
 
 fn told(mountain: Mountain, boards: [Board]) -> List<Text> {
@@ -23,6 +24,28 @@ test "a squashed orange" {
     "Bruises: 4. Condition: warm. Landing place: column 22, row 1, in the desert.",
     "The orange is squashed. The child is still waiting.",
   ]
+}
+
+fn plank(column: Int, row: Int, angle: Int) -> Board { Board { column, row, angle } }
+
+fn wedge_line_count(mountain: Mountain, boards: [Board]) -> Int {
+  told(mountain, boards).count(line => line.contains("is wedged"))
+}
+
+test "a stop from exactly 1 m/s gets a line, and one from just under it doesn't" {
+  oasis = puzzles[4].mountain
+  exactly = [plank(16, 17, 75), plank(20, 13, -60)]
+  expect fall.trace(oasis, exactly).wedges.any(stop => stop.speed == 500)
+  expect wedge_line_count(oasis, exactly) == 1
+
+  just_under = [plank(29, 11, 45), plank(27, 9, 75), plank(28, 11, 90)]
+  expect fall.trace(oasis, just_under).wedges.any(stop => stop.speed == 499)
+  expect wedge_line_count(oasis, just_under) == 0
+}
+
+test "an orange that's wedged, rolls on and is wedged again gets two lines" {
+  boards = [plank(28, 10, 30), plank(33, 11, 15), plank(34, 11, 0)]
+  expect wedge_line_count(puzzles[4].mountain, boards) == 2
 }
 
 test "a stuck orange" {
