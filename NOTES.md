@@ -1,12 +1,5 @@
 # Notes
 
-## Open questions
-- Can the orange have two conditions at once? SPEC.md says that it "keeps each condition for a while". Here it has one at a time, and a new zone takes over only when the old condition has worn off. So a quick orange can cross a forest and never get wet, as it does in four of the six layouts that the hints give. A zone could instead take over as soon as it's entered, and the mountains would need new solutions.
-- May a board go through the child? Here it may, and the child reaches through boards. On mountain 2, `board 44 11 -75` and `board 46 2 -30` win that way. Such a board could be refused, like one through the picnic.
-- Is it close enough that a skimming orange can turn back about 3 cm short of what it hits? It's rare, and only `ticks` shows it. Closing the gap would move many other falls slightly.
-- What does "survives" mean? Here the orange can take three bruises, and the fourth squashes it.
-- Are the mountains a fixed set? Here they are, and each is made by hand.
-
 ## Rules that must always hold
 1. My orange never skips through a board or the ground, however fast it goes.
 2. The same boards always give me the same fall, in whatever order I set them.
@@ -22,9 +15,11 @@
 - A column is one meter wide and a row is two meters tall. Rows count upward from 0.
 - The orange is a point, so it can roll through any gap under a board. It slips off the ledge at 2 m/s, already frozen.
 - A zone is a range of columns, and includes the air above it.
+- The orange has one condition at a time, and a new zone takes over only when the old condition has worn off.
 - Boards and the ground give the same bounce. Only the orange's condition changes it.
 - A wet orange sticks to slopes of up to 45 degrees, and slides down one of 60 or more.
 - In a hit, only the speed at right angles to the surface bruises. A hit at twice the bruising speed leaves two bruises, and so on.
+- The fourth bruise squashes the orange.
 - An orange that hits something eight times in one tick is wedged, and stops dead. That takes a corner between two surfaces. It may then slide or roll on from rest.
 - The whole speed that a wedged orange has after the eighth hit bruises it as one hit of that speed would. These bruises show as `X`, and can squash it. If the eighth hit has already ended the drop, the stop adds no bruise and no line.
 - A stop from 1 m/s or more gets a line in the report, after that tick's hits, with its speed rounded down and any bruises. A slower one gets none.
@@ -32,7 +27,9 @@
 - The child's reach is two meters to either side and at most three meters up, the very edge included. The drop ends with the first straight move that touches it, at the next bounce or the end of that tick. That's the landing place, even if it's just past the reach. That bounce's bruises count, and a fourth still squashes the orange. Nothing later counts.
 - A drop is lost if the orange leaves either side of the picture, stays in one spot for three seconds in one condition or for ten in any, or is still going after two minutes. One spot is 5 cm each way.
 - A board is six meters long, and its angle is a multiple of 15 degrees. One that's typed as -90 is listed as 90. Boards may cross each other, be partly buried or stick out of the picture. One can't be wholly buried, even with its tip at the surface, or go through the picnic.
+- A board may go through the child, who reaches through boards.
 - Removing a board renumbers the ones after it.
+- The mountains are a fixed set of six, each made by hand.
 - Any mountain can be played at any time. Each keeps its boards and best drop until the program ends, and nothing is saved.
 - The picture shows the orange in its own cell, or one row up if that cell is the top one of the ground. On the face of a cliff, it's drawn over the ground.
 - The last drop's trail stays in the picture while boards are changed.
