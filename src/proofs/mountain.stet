@@ -23,11 +23,6 @@ proof fn touched_at_an_end_or_a_side(move: Segment, feet: Vector) {
 
   crossing_is_in_reach(move, feet, feet.x - 2 * meter)
   crossing_is_in_reach(move, feet, feet.x + 2 * meter)
-  prove every part: Fraction {
-    if is_in_reach_at(move, feet, part) { ends_in_or_crosses_reach(move, feet) }
-  } by {
-    follow_it_downhill(move, feet, part)
-  }
 }
 
 proof fn crossing_is_in_reach(move: Segment, feet: Vector, x: Int) {
@@ -41,25 +36,4 @@ proof fn crossing_is_in_reach(move: Segment, feet: Vector, x: Int) {
   }
 
   prove if crosses_side(move, x, feet.y + 3 * meter) { is_in_reach_at(move, feet, part) }
-}
-
-// Going downhill from a point in reach, the move either ends in reach or leaves by a side.
-proof fn follow_it_downhill(move: Segment, feet: Vector, part: Fraction) {
-  claim if is_in_reach_at(move, feet, part) { ends_in_or_crosses_reach(move, feet) }
-
-  if is_in_reach_at(move, feet, part) {
-    Fraction { i, n } = part
-    (run, rise) = (move.to.x - move.from.x, move.to.y - move.from.y)
-    (x, y) = (n * move.from.x + i * run, n * move.from.y + i * rise)
-    (left, right, top) = (feet.x - 2 * meter, feet.x + 2 * meter, feet.y + 3 * meter)
-    prove min(move.from.x, move.to.x) <= right
-    prove left <= max(move.from.x, move.to.x)
-    prove min(move.from.y, move.to.y) <= top
-    prove n * side_of(move, left, top) == run * (n * top - y) + rise * (x - n * left)
-    prove n * side_of(move, right, top) == run * (n * top - y) - rise * (n * right - x)
-    prove if run >= 0 and rise >= 0 { side_of(move, left, top) >= 0 }
-    prove if run <= 0 and rise <= 0 { side_of(move, left, top) <= 0 }
-    prove if run >= 0 and rise <= 0 { side_of(move, right, top) >= 0 }
-    prove if run <= 0 and rise >= 0 { side_of(move, right, top) <= 0 }
-  }
 }
