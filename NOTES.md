@@ -3,13 +3,15 @@
 ## Rules that must always hold
 1. My orange never skips through a board or the ground, however fast it goes.
 2. The same boards always give me the same fall, in whatever order I set them.
-3. Every mountain can be won with the boards that I'm given, and none can be won with no boards.
+3. All 306 mountains can be won with the boards that I'm given, and none can be won with no boards.
 4. The orange bounces high when frozen, sticks when wet and rolls when warm.
 5. It keeps a condition for a while after it leaves the zone that caused it, and then loses it.
 6. Every drop ends. I win exactly when the orange's path touches the child's reach and the orange isn't squashed, however fast it goes.
 7. The speeds that I'm shown agree with the positions, and no bounce gives the orange energy.
 8. A drop is of the boards that I've set now, and each of them is in a legal place.
 9. Every bruise comes from a hit or a dead stop, by the same table of speeds, and the report's lines account for all of them.
+10. No single board wins a wild mountain that allows more, in any legal place, at any angle, even with bruises.
+11. A wild number is always the same mountain, in any run and whatever I did before, so a friend can replay my win.
 
 ## Other rules
 - A column is one meter wide and a row is two meters tall. Rows count upward from 0.
@@ -29,7 +31,16 @@
 - A board is six meters long, and its angle is a multiple of 15 degrees. One that's typed as -90 is listed as 90. Boards may cross each other, be partly buried or stick out of the picture. One can't be wholly buried, even with its tip at the surface, or go through the picnic.
 - A board may go through the child, who reaches through boards.
 - Removing a board renumbers the ones after it.
-- The mountains are a fixed set of six, each made by hand.
+- The mountains are a fixed set: six that were made by hand, and 300 wild ones. Wild 1 to 100 allow one board, 101 to 200 two, and 201 to 300 three. A wild one has no name or story.
+- A wild mountain's hints lead to a layout that uses all the boards allowed, wins with no bruise, and loses without any one of them. In that win, the orange touches a board or the ground frozen, wet and warm.
+- A wild mountain has the usual picnic ledge at its highest point, in snow, and all three zones, never narrower than seven columns. The child shows whole, on ground that's level across the reach, and no ground is lower.
+- The wild mountains have cliffs, hollows, ridges and long slopes, and no two have the same outline. Each hundred has at least four orders of zones. On at least 30, the child stands left of column 55.
+- `next` goes from mountain 6 to wild 1, and on by number to wild 300, which is the last.
+- A wild win points to the first unwon wild mountain after it, going round from 300 to 1, or says that they're all won. A win on one of the six points to the first of the six that's unwon, or says that they're all won and points to wild 1.
+- `mountains` lists the six, and then each wild mountain that I've visited, by number.
+- `wild` with a whole number out of range, however large, gets the range. Any other wrong form gets an example.
+- `ground` lists the ground's corners from left to right, each with the zone that runs on from it (the last repeats the one before), and then the child's column. It changes nothing.
+- `hint` says "Try: drop" if my boards would win as they are, even with bruises. Asking doesn't count as a drop.
 - Any mountain can be played at any time. Each keeps its boards and best drop until the program ends, and nothing is saved.
 - The picture shows the orange in its own cell, or one row up if that cell is the top one of the ground. On the face of a cliff, it's drawn over the ground.
 - The last drop's trail stays in the picture while boards are changed.
