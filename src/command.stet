@@ -10,6 +10,7 @@ pub type Command =
   | drop
   | ticks
   | look
+  | ground
   | hint
   | list_mountains
   | choose_mountain(number: Int)
@@ -48,6 +49,7 @@ pub fn parse(line: Str) -> Command? {
     ["drop"] => :drop
     ["ticks"] => :ticks
     ["look"] => :look
+    ["ground"] => :ground
     ["hint"] => :hint
     ["help"] => :help
     ["quit"] => :quit

@@ -5,7 +5,7 @@ import ./command { Command, Mistake }
 import ./condition { Zone, ticks_per_second }
 import ./fall
 import ./geometry { meter }
-import ./mountain { reach_across, reach_up }
+import ./mountain { Mountain, reach_across, reach_up }
 import ./picture
 import ./puzzles { puzzles }
 import ./report
@@ -40,7 +40,7 @@ pub fn Game.answer(edit self, line: Str) -> List<Text> uses nothing {
 }
 
 fn Game.obey(edit self, order: Command) -> List<Text> {
-  claim if fails { self == old self }
+  claim if fails or order is :ground { self == old self }
   claim every index in 0..@attempts.size {
     if index != old @current { @attempts[index] == (old @attempts)[index] }
   }
@@ -67,6 +67,7 @@ fn Game.obey(edit self, order: Command) -> List<Text> {
     }
     :drop => return @drop_orange()
     :ticks => return report.ticks(@attempts[@current].last_fall else return ["Type drop first."])
+    :ground => return ground_list(@attempts[@current].mountain)
     :hint => return [hint(puzzles[@current].solution, @attempts[@current].boards)]
     :list_mountains => return @mountain_list()
     :help => return help()
@@ -128,6 +129,11 @@ fn Game.mountain_list(self) -> List<Text> {
   })
 }
 
+fn ground_list(land: Mountain) -> List<Text> {
+  corners = land.ground.map(at => "column {at.column}, row {at.row}, {at.zone.name}")
+  corners + ["The child is in column {land.child_column}."]
+}
+
 // Leads to the solution a command at a time, starting with the boards that aren't part of it.
 fn hint(solution: [Board], boards: [Board]) -> Text {
   for index, plank in boards {
@@ -148,6 +154,7 @@ const commands = """
   drop                          let the orange go
   ticks                         list the last drop's positions and speeds
   look                          show the mountain again
+  ground                        list the ground's corners and the child's column
   hint                          suggest a step toward a win
   mountains                     list the mountains and your best drops
   mountain NUMBER, next         go to another mountain

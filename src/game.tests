@@ -76,6 +76,26 @@ test "help gives the child's reach in meters, since two columns away can be too 
   ]
 }
 
+test "ground lists the corners and the child's column" {
+  var game = Game.new()
+  _ = game.answer("mountain 2")
+  expect game.answer("ground") == [
+    "column 0, row 20, snow",
+    "column 4, row 20, snow",
+    "column 4, row 18, snow",
+    "column 18, row 14, forest",
+    "column 28, row 12, desert",
+    "column 40, row 11, desert",
+    "column 41, row 1, desert",
+    "column 53, row 1, desert",
+    "column 54, row 7, desert",
+    "column 72, row 5, desert",
+    "The child is in column 47.",
+  ]
+
+  expect game.answer("help").any(line => line.starts_with("ground "))
+}
+
 test "an upright board gives the same fall whether it's typed as 90 or -90" {
   answers = ["90", "-90"].map(angle => {
     var game = Game.new()
@@ -166,7 +186,7 @@ test "a dead stop from 1 m/s is told, though it leaves no bruise" {
 }
 
 type Number = Int where 0 <= it <= 7
-type Word = drop | ticks | look | hint | mountains | next | clear | help
+type Word = drop | ticks | look | ground | hint | mountains | next | clear | help
 type Step = say(Word) | add(Board) | shift(Number, Board) | remove(Number) | go(Number)
 
 fn typed(step: Step) -> Text {
