@@ -7,7 +7,7 @@ import ./fall
 import ./geometry { meter }
 import ./mountain { Mountain, reach_across, reach_up }
 import ./picture
-import ./puzzles { puzzles }
+import ./puzzles { Puzzle, puzzles }
 import ./report
 
 // There's an attempt for each puzzle, so the player can leave a mountain and come back to it.
@@ -40,7 +40,7 @@ pub fn Game.answer(edit self, line: Str) -> List<Text> uses nothing {
 }
 
 fn Game.obey(edit self, order: Command) -> List<Text> {
-  claim if fails or order is :ground { self == old self }
+  claim if fails or order is :ground | :hint { self == old self }
   claim every index in 0..@attempts.size {
     if index != old @current { @attempts[index] == (old @attempts)[index] }
   }
@@ -68,7 +68,7 @@ fn Game.obey(edit self, order: Command) -> List<Text> {
     :drop => return @drop_orange()
     :ticks => return report.ticks(@attempts[@current].last_fall else return ["Type drop first."])
     :ground => return ground_list(@attempts[@current].mountain)
-    :hint => return [hint(puzzles[@current].solution, @attempts[@current].boards)]
+    :hint => return [hint(puzzles[@current], @attempts[@current].boards)]
     :list_mountains => return @mountain_list()
     :help => return help()
     :quit => {
@@ -135,14 +135,20 @@ fn ground_list(land: Mountain) -> List<Text> {
 }
 
 // Leads to the solution a command at a time, starting with the boards that aren't part of it.
-fn hint(solution: [Board], boards: [Board]) -> Text {
+fn hint(puzzle: Puzzle, boards: [Board]) -> Text {
+  // It never rejects boards that win, or suggests a drop that loses.
+  claim (result == "Try: drop") == (fall.trace(puzzle.mountain, boards).ending == :caught)
+
+  if fall.trace(puzzle.mountain, boards).ending == :caught { return "Try: drop" }
+
+  solution = puzzle.solution
   for index, plank in boards {
     if not solution.has(plank) or boards[..index].has(plank) {
       return "The layout that I know doesn't use your board {index + 1}. Try: remove {index + 1}"
     }
   }
 
-  missing = solution.first_where(plank => not boards.has(plank)) else return "Try: drop"
+  missing = solution.first_where(plank => not boards.has(plank)) else panic("the solution wins")
   "Try: board {missing.column} {missing.row} {missing.angle}"
 }
 

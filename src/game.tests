@@ -34,6 +34,23 @@ test "hints lead to a win from a layout that has one of their boards twice" {
   expect follow_hints(edit game).last() == "Type mountain 1 to go on."
 }
 
+test "the hint for any boards that win is to drop, and asking isn't a drop" {
+  var game = Game.new()
+  for line in ["mountain 4", "board 40 8 0"] { _ = game.answer(line) }
+  expect game.answer("hint") == ["Try: drop"]
+  expect game.answer("ticks") == ["Type drop first."]
+  expect game.answer("mountains")[3] == "> 4  Dry Ravine     2 boards  not won yet"
+}
+
+test "a hint accepts a win with a bruise, but not a near miss" {
+  var game = Game.new()
+  for line in ["mountain 2", "board 30 13 -75"] { _ = game.answer(line) }
+  expect game.answer("hint") == ["Try: drop"]
+
+  _ = game.answer("move 1 37 11 60")
+  expect game.answer("hint") == ["The layout that I know doesn't use your board 1. Try: remove 1"]
+}
+
 test "each mountain keeps its own boards and best drop" {
   var game = Game.new()
   for line in ["board 8 13 -30", "drop", "mountain 3", "board 20 20 45"] { _ = game.answer(line) }
