@@ -83,11 +83,8 @@ fn Game.obey(edit self, order: Command) -> List<Text> {
 // The last drop's trail stays in the picture while boards are moved, as something to aim by.
 fn Game.view(self) -> List<Text> {
   here = @attempts[@current]
-  var lines: List<Text> = [
-    "Mountain {@current + 1} of {puzzles.size}: {here.mountain.name}",
-    puzzles[@current].story,
-  ]
-
+  var lines: List<Text> = ["Mountain {@current + 1} of {puzzles.size}: {here.mountain.name}"]
+  if puzzles[@current].story is some(story) { lines.push(story) }
   lines += picture.draw(here.mountain, here.boards, here.last_fall)
   if here.last_fall is not none { lines.push("The last drop: {picture.legend}") }
   lines.push("Boards: {here.boards.size} of {here.mountain.max_boards} in use.")

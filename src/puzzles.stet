@@ -5,7 +5,7 @@ import ./fall
 import ./mountain { Corner, Mountain }
 
 // `solution` is one winning layout, which is where hints come from.
-pub data Puzzle { mountain: Mountain, story: Text, solution: List<Board> }
+pub data Puzzle { mountain: Mountain, story: Text? = none, solution: List<Board> }
 
 pub const puzzles: List<Puzzle> = [snowdrift, canyon, long_wood, ravine, oasis, giants_stair]
 
