@@ -7,16 +7,16 @@ import ./fall
 import ./geometry { meter }
 import ./mountain { Mountain, reach_across, reach_up }
 import ./picture
-import ./puzzles { Puzzle, puzzles }
+import ./puzzles { Puzzle, handmade }
 import ./report
 
 // There's an attempt for each puzzle, so the player can leave a mountain and come back to it.
 pub type Game { attempts: List<Attempt>, current: Size = 0, pub readonly is_over: Bool = false }
-  claim @current < @attempts.size and @attempts.size == puzzles.size
-  claim every index, here in @attempts { here.mountain == puzzles[index].mountain }
+  claim @current < @attempts.size and @attempts.size == handmade.size
+  claim every index, here in @attempts { here.mountain == handmade[index].mountain }
 
 pub fn Game.new() -> Game {
-  Game { attempts: puzzles.map(puzzle => Attempt.new(puzzle.mountain)) }
+  Game { attempts: handmade.map(puzzle => Attempt.new(puzzle.mountain)) }
 }
 
 pub fn Game.opening(self) -> List<Text> {
@@ -58,17 +58,17 @@ fn Game.obey(edit self, order: Command) -> List<Text> {
     :clear => @attempts[@current].clear()
     :look => {}
     :choose_mountain(number) => {
-      if not (1 <= number <= puzzles.size) { return ["The mountains are 1 to {puzzles.size}."] }
+      if not (1 <= number <= handmade.size) { return ["The mountains are 1 to {handmade.size}."] }
       @current = number - 1
     }
     :next_mountain => {
-      if @current + 1 == puzzles.size { return ["This is the last mountain."] }
+      if @current + 1 == handmade.size { return ["This is the last mountain."] }
       @current += 1
     }
     :drop => return @drop_orange()
     :ticks => return report.ticks(@attempts[@current].last_fall else return ["Type drop first."])
     :ground => return ground_list(@attempts[@current].mountain)
-    :hint => return [hint(puzzles[@current], @attempts[@current].boards)]
+    :hint => return [hint(handmade[@current], @attempts[@current].boards)]
     :list_mountains => return @mountain_list()
     :help => return help()
     :quit => {
@@ -83,8 +83,8 @@ fn Game.obey(edit self, order: Command) -> List<Text> {
 // The last drop's trail stays in the picture while boards are moved, as something to aim by.
 fn Game.view(self) -> List<Text> {
   here = @attempts[@current]
-  var lines: List<Text> = ["Mountain {@current + 1} of {puzzles.size}: {here.mountain.name}"]
-  if puzzles[@current].story is some(story) { lines.push(story) }
+  var lines: List<Text> = ["Mountain {@current + 1} of {handmade.size}: {here.mountain.name}"]
+  if handmade[@current].story is some(story) { lines.push(story) }
   lines += picture.draw(here.mountain, here.boards, here.last_fall)
   if here.last_fall is not none { lines.push("The last drop: {picture.legend}") }
   lines.push("Boards: {here.boards.size} of {here.mountain.max_boards} in use.")

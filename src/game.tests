@@ -84,7 +84,7 @@ test "help gives the child's reach in meters, since two columns away can be too 
   var game = Game.new()
   for line in ["mountain 2", "board 37 11 60"] { _ = game.answer(line) }
   answer = game.answer("drop")
-  expect puzzles[1].mountain.child_column == 47
+  expect handmade[1].mountain.child_column == 47
   expect answer.any(line => line.contains("Landing place: column 45, row 1")) and not is_win(answer)
 
   expect game.answer("help").last_items(2) == [
@@ -230,14 +230,14 @@ test "whatever came before, answers fit a terminal and the hints still win" (ste
 data Told { boards: List<Board> = [], dropped: List<Board>? = none }
 
 // Boards that matter to the falls, so that tracing the wrong ones would show.
-const useful = puzzles.flat_map(puzzle => puzzle.solution)
+const useful = handmade.flat_map(puzzle => puzzle.solution)
 
 type Play = drop | ticks | clear | add(u8) | shift(Number, u8) | remove(Number) | go(Number)
 
 test "drop and ticks show the fall of the boards that the player has set" (plays: [Play; 12]) {
-  var game = Game.new(), current = 0, model = List.filled(puzzles.size, Told {})
+  var game = Game.new(), current = 0, model = List.filled(handmade.size, Told {})
   for play in plays[..] + [Play.drop, Play.ticks] {
-    land = puzzles[current].mountain
+    land = handmade[current].mountain
     edit told = model[current]
     match play {
       :drop => {
@@ -274,7 +274,7 @@ test "drop and ticks show the fall of the boards that the player has set" (plays
       }
       :go(number) => {
         _ = game.answer(typed(:go(number)))
-        if 1 <= number <= puzzles.size { current = number - 1 }
+        if 1 <= number <= handmade.size { current = number - 1 }
       }
     }
   }

@@ -5,7 +5,7 @@ import ./geometry { Segment, Vector, meter }
 import ./hit { Hit }
 import ./mountain { Mountain }
 import ./picture
-import ./puzzles { puzzles }
+import ./puzzles { handmade }
 import ./report
 import ./snapshot { Snapshot }
 
@@ -45,12 +45,12 @@ fn crosses(from: Vector, to: Vector, line: Segment) -> Bool {
 }
 
 test "any layout gives a believable fall" (which: u8, choices: [Choice; 3]) {
-  land = puzzles[Int(which) % puzzles.size].mountain
+  land = handmade[Int(which) % handmade.size].mountain
   expect_believable(land, layout(land, choices))
 }
 
 test "ticks lists every snapshot, in order" (which: u8, choices: [Choice; 3]) {
-  land = puzzles[Int(which) % puzzles.size].mountain
+  land = handmade[Int(which) % handmade.size].mountain
   traced = fall.trace(land, layout(land, choices))
   lines = report.ticks(traced)[2..]
   expect lines.size == traced.snapshots.size
@@ -61,7 +61,7 @@ test "ticks lists every snapshot, in order" (which: u8, choices: [Choice; 3]) {
 }
 
 test "the picture marks the snapshots' cells, and no others" (which: u8, choices: [Choice; 3]) {
-  land = puzzles[Int(which) % puzzles.size].mountain
+  land = handmade[Int(which) % handmade.size].mountain
   boards = layout(land, choices)
   traced = fall.trace(land, boards)
   bare = picture.draw(land, boards, none)
@@ -92,13 +92,13 @@ test "whatever is drawn of a fall is within a row of where it was" (
   which: u8,
   choices: [Choice; 3],
 ) {
-  land = puzzles[Int(which) % puzzles.size].mountain
+  land = handmade[Int(which) % handmade.size].mountain
   expect_drawn_in_place(land, layout(land, choices))
 }
 
 // Few generated layouts end at a cliff, so this tries boards all over the part where they stand.
 test "a fall beside a steep cliff is drawn within a row of where it was" {
-  land = each(puzzles).mountain
+  land = each(handmade).mountain
   for column in 32..56 {
     for row in 1..12 {
       for angle in [-45, 0, 45, 90] {
@@ -131,45 +131,45 @@ fn expect_drawn_in_place(land: Mountain, boards: [Board]) {
 
 test "an orange that's wedged between a board and a cliff shows no speed" {
   boards = [plank(40, 11, 75), plank(15, 16, -45)]
-  expect_believable(puzzles[1].mountain, boards)
-  expect fall.trace(puzzles[1].mountain, boards).last.velocity == Vector { x: 0, y: 0 }
+  expect_believable(handmade[1].mountain, boards)
+  expect fall.trace(handmade[1].mountain, boards).last.velocity == Vector { x: 0, y: 0 }
 }
 
 test "an orange in a narrow crack doesn't gather speed while it lies there" {
-  expect_believable(puzzles[3].mountain, [plank(40, 3, -45), plank(46, 4, 90)])
+  expect_believable(handmade[3].mountain, [plank(40, 3, -45), plank(46, 4, 90)])
 }
 
 test "an orange that lands on an open slope as a tick ends rolls on" {
   boards = [plank(24, 15, -30), plank(45, 4, 15)]
-  expect fall.trace(puzzles[5].mountain, boards).ending == :caught
-  expect_believable(puzzles[5].mountain, boards)
+  expect fall.trace(handmade[5].mountain, boards).ending == :caught
+  expect_believable(handmade[5].mountain, boards)
 }
 
 test "an orange that grazes a cliff at 20 m/s doesn't stop dead on its face" {
   boards = [plank(44, 10, 75), plank(44, 10, -75)]
-  expect fall.trace(puzzles[1].mountain, boards).snapshots[121].velocity.y < -9000
-  expect_believable(puzzles[1].mountain, boards)
+  expect fall.trace(handmade[1].mountain, boards).snapshots[121].velocity.y < -9000
+  expect_believable(handmade[1].mountain, boards)
 }
 
 test "an orange that lies on the border of two zones, turning wet and warm by turns, stops" {
   boards = [plank(30, 11, -45), plank(18, 14, -60), plank(21, 14, 60)]
-  expect_believable(puzzles[4].mountain, boards)
+  expect_believable(handmade[4].mountain, boards)
 
-  traced = fall.trace(puzzles[4].mountain, boards)
+  traced = fall.trace(handmade[4].mountain, boards)
   expect traced.ending == :stopped and traced.last.tick < 20 * 20
   expect traced.snapshots.last_items(61).any(at => at.condition != traced.last.condition)
 }
 
 test "an orange that skims the ground into a board turns back a few centimeters short of it" {
   boards = [plank(31, 11, -30), plank(29, 10, 15), plank(13, 16, 60)]
-  expect_believable(puzzles[4].mountain, boards)
+  expect_believable(handmade[4].mountain, boards)
 
-  hits = fall.trace(puzzles[4].mountain, boards).hits
+  hits = fall.trace(handmade[4].mountain, boards).hits
   expect hits.all(touch => distance_to(touch.wall, touch.before.position) < 300.0)
 }
 
 test "each mountain's winning fall is believable" {
-  puzzle = each(puzzles)
+  puzzle = each(handmade)
   expect_believable(puzzle.mountain, puzzle.solution)
 }
 
@@ -178,7 +178,7 @@ test "wherever the child stands, the first move that touches the reach ends the 
   which: u8,
   choices: [Choice; 3],
 ) {
-  land = puzzles[Int(which) % puzzles.size].mountain
+  land = handmade[Int(which) % handmade.size].mountain
   boards = layout(land, choices)
   for child_column in 0..72 {
     moved = Mountain { ..land, child_column }
@@ -216,7 +216,7 @@ fn expect_to_end_on_touching_the_reach(land: Mountain, traced: Fall) {
 
 // Few generated layouts wedge the orange hard, so this makes cracks all along the ground.
 test "whichever board meets the ground, the report accounts for every bruise" {
-  land = each(puzzles).mountain
+  land = each(handmade).mountain
   for column in 5..72 {
     surface = land.height_at(column * meter) / (2 * meter)
     for row in surface - 1..=surface + 1 {

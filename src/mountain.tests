@@ -1,4 +1,4 @@
-import ./puzzles { puzzles }
+import ./puzzles { handmade }
 import ./samples { hillside }
 
 test "the ground's height follows its slopes and cliffs" {
@@ -51,7 +51,7 @@ test "a board can't be wholly underground or through the picnic" {
 test "a buried board is refused even if its tip just touches the surface" {
   (number, column, row, angle) =
     each((2, 34, 9, 90), (3, 46, 3, 90), (0, 2, 16, 60), (0, 2, 13, 60))
-  expect puzzles[number].mountain.obstacle_to(Board { column, row, angle }) == :underground
+  expect handmade[number].mountain.obstacle_to(Board { column, row, angle }) == :underground
 }
 
 // At a sheer cliff, height_at gives the foot, but a point on the face isn't in the air.
@@ -63,7 +63,7 @@ fn is_on_a_cliff(land: Mountain, point: Vector) -> Bool {
 
 // Looks at a point in every 10 cm of a board, and doesn't use the test of whether segments touch.
 test "a board is refused if it's well buried, and not if it shows" (which: u8, plank: Board) {
-  land = puzzles[Int(which) % puzzles.size].mountain
+  land = handmade[Int(which) % handmade.size].mountain
   line = plank.line()
   points = List
     .filled_by(61, i => line.from.plus(line.to.minus(line.from).scaled(i, 60)))
@@ -112,7 +112,7 @@ fn shows(land: Mountain, line: Segment) -> Bool {
 }
 
 test "every board on every mountain is refused as underground exactly if none of it shows" {
-  land = each(puzzles).mountain
+  land = each(handmade).mountain
   for column in 0..columns {
     for row in 0..rows {
       for notch in -5..=6 {
@@ -124,7 +124,7 @@ test "every board on every mountain is refused as underground exactly if none of
 }
 
 test "no board that's allowed comes within a millimeter of where the orange starts" {
-  land = each(puzzles).mountain
+  land = each(handmade).mountain
   start = land.start()
   cross = [
     Segment { from: start.plus(Vector { x: -10, y: 0 }), to: start.plus(Vector { x: 10, y: 0 }) },

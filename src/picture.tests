@@ -1,4 +1,4 @@
-import ./puzzles { puzzles }
+import ./puzzles { handmade }
 import ./samples { cliff, hillside }
 
 test "a fall is drawn with its conditions, its bruises and the boards" {
@@ -25,7 +25,7 @@ test "a fall is drawn with its conditions, its bruises and the boards" {
 }
 
 test "an orange at the foot of a steep cliff is drawn there, and not halfway up" {
-  canyon = puzzles[1].mountain
+  canyon = handmade[1].mountain
   boards = [Board { column: 50, row: 10, angle: 45 }, Board { column: 42, row: 1, angle: 15 }]
   traced = fall.trace(canyon, boards)
   expect (column_of(traced.last.position), row_of(traced.last.position)) == (40, 1)
@@ -35,7 +35,7 @@ test "an orange at the foot of a steep cliff is drawn there, and not halfway up"
 }
 
 test "a dead stop's bruise shows where it happened, once the orange has rolled away" {
-  oasis = puzzles[4].mountain
+  oasis = handmade[4].mountain
   boards = [
     Board { column: 26, row: 11, angle: -75 },
     Board { column: 27, row: 12, angle: 60 },

@@ -3,17 +3,20 @@ import ./board { Board }
 import ./condition { Zone }
 import ./fall
 import ./mountain { Corner, Mountain }
+import ./wild { wild_puzzles }
 
 // `solution` is one winning layout, which is where hints come from.
 pub data Puzzle { mountain: Mountain, story: Text? = none, solution: List<Board> }
 
-pub const puzzles: List<Puzzle> = [snowdrift, canyon, long_wood, ravine, oasis, giants_stair]
+pub const handmade: List<Puzzle> = [snowdrift, canyon, long_wood, ravine, oasis, giants_stair]
+pub const puzzles: List<Puzzle> = handmade + wild_puzzles
 
 // The compiler traces these falls, so a change that spoils a mountain fails the proof.
 const all_can_be_won = puzzles.all(puzzle => puzzle.is_solved())
 const all_need_boards = puzzles.all(puzzle => fall.trace(puzzle.mountain, []).ending != :caught)
 
 pub proof fn every_mountain_is_a_puzzle() {
+  claim puzzles.size == 306
   claim all_can_be_won
   claim all_need_boards
 }

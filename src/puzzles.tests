@@ -19,8 +19,8 @@ test "each mountain can be won without a bruise" {
   expect (traced.ending, traced.bruises) == (:caught, 0)
 }
 
-test "each mountain has snow at the top, forest, and desert with the child at the bottom" {
-  land = each(puzzles).mountain
+test "each of the six has snow at the top, forest, and desert with the child at the bottom" {
+  land = each(handmade).mountain
   expect land.zone_at(land.start().x) == :snow
   expect land.ground.any(point => point.zone == :forest)
   expect land.zone_at(land.child_feet().x) == :desert

@@ -1,4 +1,4 @@
-import ./puzzles { puzzles }
+import ./puzzles { handmade }
 import ./samples { cliff, corner, hillside }
 
 fn told(mountain: Mountain, boards: [Board]) -> List<Text> {
@@ -33,7 +33,7 @@ fn wedge_line_count(mountain: Mountain, boards: [Board]) -> Int {
 }
 
 test "a stop from exactly 1 m/s gets a line, and one from just under it doesn't" {
-  oasis = puzzles[4].mountain
+  oasis = handmade[4].mountain
   exactly = [plank(16, 17, 75), plank(20, 13, -60)]
   expect fall.trace(oasis, exactly).wedges.any(stop => stop.speed == 500)
   expect wedge_line_count(oasis, exactly) == 1
@@ -45,7 +45,7 @@ test "a stop from exactly 1 m/s gets a line, and one from just under it doesn't"
 
 test "an orange that's wedged, rolls on and is wedged again gets two lines" {
   boards = [plank(28, 10, 30), plank(33, 11, 15), plank(34, 11, 0)]
-  expect wedge_line_count(puzzles[4].mountain, boards) == 2
+  expect wedge_line_count(handmade[4].mountain, boards) == 2
 }
 
 test "a stuck orange" {

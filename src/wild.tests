@@ -1,7 +1,10 @@
 import codec
 import sha256
-import ./geometry { meter }
-import ./looks { expect_to_look_like_a_mountain, zone_order }
+import ./condition { Condition }
+import ./fall
+import ./geometry { Segment, Vector, meter }
+import ./looks { expect_a_whole_child, expect_to_look_like_a_mountain, zone_order }
+import ./picture
 
 test "the three hundreds allow one, two and three boards" {
   expect wild_puzzles.map(puzzle => puzzle.mountain.name)
@@ -69,5 +72,82 @@ test "cliffs, hollows, ridges and long slopes are each common in each hundred" {
   feature = each(Feature.all)
   for hundred in wild_puzzles.chunks(100) {
     expect hundred.count(puzzle => has_feature(puzzle.mountain, feature)) >= 25
+  }
+}
+
+fn wins(land: Mountain, boards: [Board]) -> Bool { fall.trace(land, boards).ending == :caught }
+
+test "each hinted layout wins with no bruise, and every board and every condition counts" {
+  puzzle = each(wild_puzzles)
+  (land, boards) = (puzzle.mountain, puzzle.solution)
+  traced = fall.trace(land, boards)
+  expect boards.size == land.max_boards and (traced.ending, traced.bruises) == (:caught, 0)
+  for i in 0..boards.size { expect not wins(land, boards[..i] + boards[i + 1..]) }
+  for state in Condition.all { expect traced.hits.any(hit => hit.before.condition == state) }
+  expect_a_whole_child(land, picture.draw(land, boards, none))
+}
+
+// Every move that the orange sets out on with no boards, including the part that a hit cuts off. A
+// move after a hit is some part of this one, give or take its rounding.
+fn attempted_moves(land: Mountain) -> List<Segment> {
+  traced = fall.trace(land, [])
+  starts = traced.snapshots.map(at => (at.position, at.velocity.minus(Vector { x: 0, y: 250 })))
+    + traced.hits.map(hit => (hit.before.position, hit.after))
+  starts.map(((from, step)) => Segment { from, to: from.plus(step) })
+}
+
+// True for any board within a millimeter of the move, and for some that are farther. The side of a
+// point is its distance from the board's line, times the board's length.
+fn may_meet(line: Segment, move: Segment) -> Bool {
+  gap = meter / 1000
+  min(move.from.x, move.to.x) - gap <= max(line.from.x, line.to.x)
+    and max(move.from.x, move.to.x) + gap >= min(line.from.x, line.to.x)
+    and min(move.from.y, move.to.y) - gap <= max(line.from.y, line.to.y)
+    and max(move.from.y, move.to.y) + gap >= min(line.from.y, line.to.y)
+    and min(line.side(move.from), line.side(move.to)) <= gap * 6 * meter
+    and max(line.side(move.from), line.side(move.to)) >= -gap * 6 * meter
+}
+
+// Any other board leaves the fall as it is with no boards.
+fn boards_in_the_way(land: Mountain) -> Set<Board> {
+  var boards = Set<Board>()
+  for move in attempted_moves(land) {
+    (left, right) = (min(move.from.x, move.to.x) / meter, max(move.from.x, move.to.x) / meter)
+    (low, high) = (min(move.from.y, move.to.y) / meter / 2, max(move.from.y, move.to.y) / meter / 2)
+    for column in max(left - 3, 0)..min(right + 4, 72) {
+      for row in max(low - 2, 0)..min(high + 3, 22) {
+        for notch in -5..=6 {
+          plank = Board { column, row, angle: 15 * notch }
+          if may_meet(plank.line(), move) { boards.add(plank) }
+        }
+      }
+    }
+  }
+
+  boards
+}
+
+test "a board that isn't in the way leaves the fall as it is with no boards" {
+  set_time_limit(120s)
+  land = wild_puzzles[each(100, 203)].mountain
+  bare = fall.trace(land, [])
+  in_the_way = boards_in_the_way(land)
+  for column in 0..72 {
+    for row in 0..22 {
+      for notch in -5..=6 {
+        plank = Board { column, row, angle: 15 * notch }
+        if in_the_way.has(plank) or land.obstacle_to(plank) is not none { continue }
+        expect fall.trace(land, [plank]) == bare
+      }
+    }
+  }
+}
+
+test "no single board wins a wild mountain that allows more" {
+  set_time_limit(120s)
+  land = each(wild_puzzles[100..]).mountain
+  expect not wins(land, [])
+  for plank in boards_in_the_way(land) {
+    if land.obstacle_to(plank) is none { expect not wins(land, [plank]) }
   }
 }

@@ -1,4 +1,4 @@
-import /src/puzzles { puzzles }
+import /src/puzzles { handmade }
 import /src/samples { hillside }
 
 test "a mountain that's won with no boards is turned down" {
@@ -8,7 +8,7 @@ test "a mountain that's won with no boards is turned down" {
 
 test "a mountain that one board wins is only kept if it allows just one" {
   var rng = random.new(1)
-  long_wood = puzzles[2].mountain
+  long_wood = handmade[2].mountain
   expect solve(edit rng, Mountain { ..long_wood, max_boards: 2 }) is none
 
   solution = solve(edit rng, Mountain { ..long_wood, max_boards: 1 }) else panic("one board wins")
