@@ -14,6 +14,7 @@ pub type Command =
   | hint
   | list_mountains
   | choose_mountain(number: Int)
+  | choose_wild(number: Int)
   | next_mountain
   | help
   | quit
@@ -24,6 +25,8 @@ pub table Mistake | message: Str {
   move_usage      | "Type move NUMBER COLUMN ROW ANGLE, as in: move 1 7 14 -15"
   remove_usage    | "Type remove NUMBER, as in: remove 1"
   mountain_usage  | "Type mountain NUMBER, as in: mountain 2"
+  wild_usage      | "Type wild NUMBER, as in: wild 137"
+  no_such_wild    | "The wild mountains are 1 to 300."
   bad_column      | "A column is a whole number from 0 to 71."
   bad_row         | "A row is a whole number from 0 to 21."
   bad_angle       | "An angle is a multiple of 15 from -90 to 90."
@@ -43,6 +46,8 @@ pub fn parse(line: Str) -> Command? {
     ["remove", ..] => fail Mistake.remove_usage
     ["mountain", number] => :choose_mountain(number.to_int() else fail Mistake.mountain_usage)
     ["mountain", ..] => fail Mistake.mountain_usage
+    ["wild", number] => :choose_wild(parse_wild_number(number))
+    ["wild", ..] => fail Mistake.wild_usage
     ["mountains"] => :list_mountains
     ["next"] => :next_mountain
     ["clear"] => :clear
@@ -54,6 +59,13 @@ pub fn parse(line: Str) -> Command? {
     ["help"] => :help
     ["quit"] => :quit
     else => fail Mistake.unknown
+  }
+}
+
+// A whole number that's too large for an Int is still a whole number.
+fn parse_wild_number(word: Str) -> Int {
+  word.parse_int() catch problem {
+    fail if problem is :malformed { Mistake.wild_usage } else { Mistake.no_such_wild }
   }
 }
 

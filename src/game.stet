@@ -7,16 +7,20 @@ import ./fall
 import ./geometry { meter }
 import ./mountain { Mountain, reach_across, reach_up }
 import ./picture
-import ./puzzles { Puzzle, handmade }
+import ./puzzles { Puzzle, handmade, puzzles }
 import ./report
+import ./wild { wild_puzzles }
+
+// The wild mountains come after the six, among both the puzzles and the attempts.
+const first_wild = handmade.size
 
 // There's an attempt for each puzzle, so the player can leave a mountain and come back to it.
 pub type Game { attempts: List<Attempt>, current: Size = 0, pub readonly is_over: Bool = false }
-  claim @current < @attempts.size and @attempts.size == handmade.size
-  claim every index, here in @attempts { here.mountain == handmade[index].mountain }
+  claim @current < @attempts.size and @attempts.size == puzzles.size
+  claim every index, here in @attempts { here.mountain == puzzles[index].mountain }
 
 pub fn Game.new() -> Game {
-  Game { attempts: handmade.map(puzzle => Attempt.new(puzzle.mountain)) }
+  Game { attempts: puzzles.map(puzzle => Attempt.new(puzzle.mountain)) }
 }
 
 pub fn Game.opening(self) -> List<Text> {
@@ -51,6 +55,14 @@ fn Game.obey(edit self, order: Command) -> List<Text> {
     @attempts[@current].last_fall == fall.trace(here.mountain, here.boards)
   }
 
+  // A wild number is always the same mountain, whatever came before.
+  claim if order is :choose_wild(number) {
+    succeeds == (1 <= number <= 300)
+      and if succeeds {
+        @attempts[@current].mountain == wild_puzzles[number - 1].mountain
+      }
+  }
+
   match order {
     :add_board(plank) => @attempts[@current].add(plank)
     :move_board(number, plank) => @attempts[@current].move(number, plank)
@@ -61,14 +73,18 @@ fn Game.obey(edit self, order: Command) -> List<Text> {
       if not (1 <= number <= handmade.size) { return ["The mountains are 1 to {handmade.size}."] }
       @current = number - 1
     }
+    :choose_wild(number) => {
+      if not (1 <= number <= wild_puzzles.size) { fail Mistake.no_such_wild }
+      @current = first_wild + number - 1
+    }
     :next_mountain => {
-      if @current + 1 == handmade.size { return ["This is the last mountain."] }
+      if @current + 1 == puzzles.size { return ["This is the last mountain."] }
       @current += 1
     }
     :drop => return @drop_orange()
     :ticks => return report.ticks(@attempts[@current].last_fall else return ["Type drop first."])
     :ground => return ground_list(@attempts[@current].mountain)
-    :hint => return [hint(handmade[@current], @attempts[@current].boards)]
+    :hint => return [hint(puzzles[@current], @attempts[@current].boards)]
     :list_mountains => return @mountain_list()
     :help => return help()
     :quit => {
@@ -83,8 +99,14 @@ fn Game.obey(edit self, order: Command) -> List<Text> {
 // The last drop's trail stays in the picture while boards are moved, as something to aim by.
 fn Game.view(self) -> List<Text> {
   here = @attempts[@current]
-  var lines: List<Text> = ["Mountain {@current + 1} of {handmade.size}: {here.mountain.name}"]
-  if handmade[@current].story is some(story) { lines.push(story) }
+  heading = if @current < first_wild {
+    "Mountain {@current + 1} of {handmade.size}: {here.mountain.name}"
+  } else {
+    "Wild mountain {@current - first_wild + 1} of {wild_puzzles.size}"
+  }
+
+  var lines: List<Text> = [heading]
+  if puzzles[@current].story is some(story) { lines.push(story) }
   lines += picture.draw(here.mountain, here.boards, here.last_fall)
   if here.last_fall is not none { lines.push("The last drop: {picture.legend}") }
   lines.push("Boards: {here.boards.size} of {here.mountain.max_boards} in use.")
@@ -101,19 +123,39 @@ fn Game.drop_orange(edit self) -> List<Text> {
   var lines = picture.draw(here.mountain, here.boards, traced)
   lines.push("This drop: {picture.legend}")
   lines += report.story(here.mountain, here.boards, traced)
-  if traced.ending == :caught { lines.push(@what_comes_next()) }
+  if traced.ending == :caught { lines += @what_comes_next() }
   lines
 }
 
-fn Game.what_comes_next(self) -> Text {
-  unwon = @attempts.find_where(each_attempt => each_attempt.fewest_bruises is none)
-    else return "You've won every mountain. The child peels the orange, and gives you half."
+fn Game.what_comes_next(self) -> List<Text> {
+  if @current >= first_wild {
+    unwon = @first_unwon(@current, @attempts.size)
+      else @first_unwon(first_wild, @current)
+      else return ["You've won every wild mountain."]
 
-  if unwon == @current + 1 { "Type next to go on." } else { "Type mountain {unwon + 1} to go on." }
+    return [@way_to(unwon)]
+  }
+
+  unwon = @first_unwon(0, first_wild) else return [
+    "You've won every mountain. The child peels the orange, and gives you half.",
+    "Type wild 1 for more.",
+  ]
+
+  [@way_to(unwon)]
+}
+
+fn Game.first_unwon(self, from: Int, to: Int) -> Int? {
+  from + try @attempts[from..to].find_where(entry => entry.fewest_bruises is none)
+}
+
+fn Game.way_to(self, index: Int) -> Text {
+  if index == @current + 1 { return "Type next to go on." }
+  if index < first_wild { return "Type mountain {index + 1} to go on." }
+  "Type wild {index - first_wild + 1} to go on."
 }
 
 fn Game.mountain_list(self) -> List<Text> {
-  List.filled_by(@attempts.size, index => {
+  List.filled_by(first_wild, index => {
     entry = @attempts[index]
     marker = if index == @current { ">" } else { " " }
     allowance = entry.mountain.max_boards.with_noun("board", "boards")
@@ -161,7 +203,10 @@ const commands = """
   hint                          suggest a step toward a win
   mountains                     list the mountains and your best drops
   mountain NUMBER, next         go to another mountain
+  wild NUMBER                   go to one of the 300 wild mountains
   help, quit
+
+  Wild 1 to 100 allow one board, 101 to 200 two, and 201 to 300 three.
 
   A board is six columns long, and its angle is a multiple of 15:
   0 is level, 45 is /, -45 is \\ and 90 is upright.

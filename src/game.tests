@@ -14,7 +14,7 @@ fn follow_hints(edit game: Game) -> List<Text> {
 
 fn is_win(answer: [Text]) -> Bool { answer.any(line => line.contains("You win!")) }
 
-test "the whole game can be won by hints, and not by dropping with no boards" {
+test "the six can be won by hints, and not by dropping with no boards" {
   var game = Game.new()
   for number in 1..=6 {
     expect game.answer("look")[0].starts_with("Mountain {number} of 6")
@@ -24,8 +24,96 @@ test "the whole game can be won by hints, and not by dropping with no boards" {
     expect is_win(answer)
     expect (answer.last() == "Type next to go on.") == (number < 6)
     expect answer.any(line => line.starts_with("You've won every mountain")) == (number == 6)
-    expect (last_line(edit game, "next") == "This is the last mountain.") == (number == 6)
+    if number == 6 { expect answer.last_items(2) == all_six_won }
+    _ = game.answer("next")
   }
+
+  expect game.answer("look")[0] == "Wild mountain 1 of 300"
+  expect follow_hints(edit game).last_items(2) == [perfect, "Type next to go on."]
+  _ = game.answer("mountain 3")
+  expect game.answer("drop").last_items(2) == all_six_won
+}
+
+const perfect = "The child catches a perfect orange. You win!"
+
+const all_six_won: List<Text> = [
+  "You've won every mountain. The child peels the orange, and gives you half.",
+  "Type wild 1 for more.",
+]
+
+test "every wild mountain can be won by hints, and that doesn't win the six" {
+  var game = Game.new()
+  _ = game.answer("mountain 6")
+  for number in 1..=300 {
+    allowed = (number + 99) / 100
+    view = game.answer("next")
+    expect view[0] == "Wild mountain {number} of 300" and view[1].starts_with("21 |")
+    expect view.last() == "Boards: 0 of {allowed} in use."
+    expect not is_win(game.answer("drop"))
+
+    pointer = if number < 300 { "Type next to go on." } else { "You've won every wild mountain." }
+    expect follow_hints(edit game).last_items(2) == [perfect, pointer]
+    expect game.answer("look").has("Boards: {allowed} of {allowed} in use.")
+  }
+
+  _ = game.answer("mountain 6")
+  expect follow_hints(edit game).last() == "Type mountain 1 to go on."
+}
+
+test "the first and last of each hundred allow its boards, and are lost without them" {
+  var game = Game.new()
+  for (number, allowed) in [(1, 1), (100, 1), (101, 2), (200, 2), (201, 3), (300, 3)] {
+    expect last_line(edit game, "wild {number}") == "Boards: 0 of {allowed} in use."
+    expect not is_win(game.answer("drop"))
+  }
+}
+
+fn win_wild(edit game: Game, number: Int) -> List<Text> {
+  _ = game.answer("wild {number}")
+  follow_hints(edit game)
+}
+
+test "wild 300 takes three boards, and is the last mountain" {
+  var game = Game.new()
+  expect win_wild(edit game, 300).last_items(2) == [perfect, "Type wild 1 to go on."]
+  expect game.answer("remove 2").has("Boards: 2 of 3 in use.")
+  expect not is_win(game.answer("drop"))
+  expect game.answer("next") == ["This is the last mountain."]
+}
+
+test "a wild win points to the first unwon one after it, going round" {
+  var game = Game.new()
+  for (number, command) in [
+    (138, "next"),
+    (137, "wild 139"),
+    (1, "next"),
+    (300, "wild 2"),
+    (299, "wild 2"),
+  ] {
+    expect win_wild(edit game, number).last() == "Type {command} to go on."
+  }
+}
+
+test "a wild mountain keeps its own boards and last drop" {
+  var game = Game.new(), other = Game.new()
+  _ = game.answer("mountain 6")
+  expect game.answer("next") == other.answer("wild 1")
+
+  _ = follow_hints(edit game)
+  view = game.answer("look")
+  ticks = game.answer("ticks")
+  expect view.has("Boards: 1 of 1 in use.") and view.has("The last drop: {picture.legend}")
+  expect last_line(edit game, "mountain 1") == "Boards: 0 of 1 in use."
+  expect game.answer("ticks") == ["Type drop first."]
+  expect game.answer("wild 1") == view
+  expect game.answer("ticks") == ticks
+}
+
+test "help tells of the wild mountains and their boards" {
+  var game = Game.new()
+  lines = game.answer("help")
+  expect lines.any(line => line.starts_with("wild NUMBER "))
+  expect lines.has("Wild 1 to 100 allow one board, 101 to 200 two, and 201 to 300 three.")
 }
 
 test "hints lead to a win from a layout that has one of their boards twice" {
@@ -69,6 +157,16 @@ test "a line that can't be obeyed gets a reason, and changes nothing" {
   (line, reason) = each(
     ("mountain 0", "The mountains are 1 to 6."),
     ("mountain 7", "The mountains are 1 to 6."),
+    ("wild 0", "The wild mountains are 1 to 300."),
+    ("wild -1", "The wild mountains are 1 to 300."),
+    ("wild 301", "The wild mountains are 1 to 300."),
+    ("wild 99999999999999999999", "The wild mountains are 1 to 300."),
+    ("wild -99999999999999999999", "The wild mountains are 1 to 300."),
+    ("wild", "Type wild NUMBER, as in: wild 137"),
+    ("wild x", "Type wild NUMBER, as in: wild 137"),
+    ("wild 1 2", "Type wild NUMBER, as in: wild 137"),
+    ("wild 1.5", "Type wild NUMBER, as in: wild 137"),
+    ("wild 99999999999999999999x", "Type wild NUMBER, as in: wild 137"),
     ("ticks", "Type drop first."),
     ("remove 1", "There's no board with that number."),
     ("board 10 1 0", "That board would be wholly underground."),
@@ -78,6 +176,9 @@ test "a line that can't be obeyed gets a reason, and changes nothing" {
   var game = Game.new()
   expect game.answer(line) == [reason]
   expect game.opening() == Game.new().opening()
+
+  listed = game.answer("mountains")
+  expect listed.size == 6 and listed[0].starts_with("> 1 ")
 }
 
 test "help gives the child's reach in meters, since two columns away can be too far" {

@@ -21,7 +21,7 @@ expect_count first 'You win!' 6
 expect_count first "You've won every mountain." 1
 
 # Those drops are pinned to the byte. Change the checksum only if they're meant to change.
-[ "$(cksum < first)" = '1530607008 94643' ] || { echo 'the twelve drops print something else'; exit 1; }
+[ "$(cksum < first)" = '1317756162 95562' ] || { echo 'the twelve drops print something else'; exit 1; }
 
 # Another run gives the same falls, to the last digit.
 "$PROGRAM" < commands > second
