@@ -15,9 +15,15 @@ import ./wild { wild_puzzles }
 const first_wild = handmade.size
 
 // There's an attempt for each puzzle, so the player can leave a mountain and come back to it.
-pub type Game { attempts: List<Attempt>, current: Size = 0, pub readonly is_over: Bool = false }
+pub type Game {
+  attempts: List<Attempt>,
+  current: Size = 0,
+  visited: Set<Int> = Set.of([0]),
+  pub readonly is_over: Bool = false,
+}
   claim @current < @attempts.size and @attempts.size == puzzles.size
   claim every index, here in @attempts { here.mountain == puzzles[index].mountain }
+  claim @visited.has(@current)
 
 pub fn Game.new() -> Game {
   Game { attempts: puzzles.map(puzzle => Attempt.new(puzzle.mountain)) }
@@ -71,15 +77,15 @@ fn Game.obey(edit self, order: Command) -> List<Text> {
     :look => {}
     :choose_mountain(number) => {
       if not (1 <= number <= handmade.size) { return ["The mountains are 1 to {handmade.size}."] }
-      @current = number - 1
+      @go_to(number - 1)
     }
     :choose_wild(number) => {
       if not (1 <= number <= wild_puzzles.size) { fail Mistake.no_such_wild }
-      @current = first_wild + number - 1
+      @go_to(first_wild + number - 1)
     }
     :next_mountain => {
       if @current + 1 == puzzles.size { return ["This is the last mountain."] }
-      @current += 1
+      @go_to(@current + 1)
     }
     :drop => return @drop_orange()
     :ticks => return report.ticks(@attempts[@current].last_fall else return ["Type drop first."])
@@ -94,6 +100,13 @@ fn Game.obey(edit self, order: Command) -> List<Text> {
   }
 
   @view()
+}
+
+fn Game.go_to(edit self, index: Size) {
+  require index < @attempts.size
+
+  @current = index
+  @visited.add(index)
 }
 
 // The last drop's trail stays in the picture while boards are moved, as something to aim by.
@@ -155,17 +168,23 @@ fn Game.way_to(self, index: Int) -> Text {
 }
 
 fn Game.mountain_list(self) -> List<Text> {
-  List.filled_by(first_wild, index => {
-    entry = @attempts[index]
+  var lines = List<Text>()
+  for index, entry in @attempts {
+    is_wild = index >= first_wild
+    if is_wild and not @visited.has(index) { continue }
+
     marker = if index == @current { ">" } else { " " }
+    label = if is_wild { entry.mountain.name } else { "{index + 1}  {entry.mountain.name}" }
     allowance = entry.mountain.max_boards.with_noun("board", "boards")
     best = match entry.fewest_bruises {
       none => "not won yet"
       some(bruises) => "won with {bruises.with_noun("bruise", "bruises")}"
     }
 
-    "{marker} {index + 1}  {entry.mountain.name.pad_end(15)}{allowance.pad_end(10)}{best}"
-  })
+    lines.push("{marker} {label.pad_end(18)}{allowance.pad_end(10)}{best}")
+  }
+
+  lines
 }
 
 fn ground_list(land: Mountain) -> List<Text> {

@@ -94,6 +94,33 @@ test "a wild win points to the first unwon one after it, going round" {
   }
 }
 
+test "mountains lists the six, and then the wild ones that have been visited, by number" {
+  var game = Game.new()
+  expect win_wild(edit game, 138).last() == "Type next to go on."
+  expect win_wild(edit game, 137).last() == "Type wild 139 to go on."
+  _ = game.answer("wild 9")
+  expect game.answer("mountains") == [
+    "  1  Snowdrift      1 board   not won yet",
+    "  2  The Canyon     2 boards  not won yet",
+    "  3  The Long Wood  2 boards  not won yet",
+    "  4  Dry Ravine     2 boards  not won yet",
+    "  5  The Oasis      3 boards  not won yet",
+    "  6  Giant's Stair  3 boards  not won yet",
+    "> wild 9            1 board   not won yet",
+    "  wild 137          2 boards  won with 0 bruises",
+    "  wild 138          2 boards  won with 0 bruises",
+  ]
+}
+
+test "a wild mountain that's only passed through by next stays in the list" {
+  var game = Game.new()
+  for line in ["mountain 6", "next", "next", "wild 1", "mountain 2"] { _ = game.answer(line) }
+  listed = game.answer("mountains")
+  expect listed[1].starts_with("> 2 ")
+  expect listed[6..]
+    == ["  wild 1            1 board   not won yet", "  wild 2            1 board   not won yet"]
+}
+
 test "a wild mountain keeps its own boards and last drop" {
   var game = Game.new(), other = Game.new()
   _ = game.answer("mountain 6")
