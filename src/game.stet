@@ -62,11 +62,9 @@ fn Game.obey(edit self, order: Command) -> List<Text> {
   }
 
   // A wild number is always the same mountain, whatever came before.
-  claim if order is :choose_wild(number) {
-    succeeds == (1 <= number <= 300)
-      and if succeeds {
-        @attempts[@current].mountain == wild_puzzles[number - 1].mountain
-      }
+  claim if order is :choose_wild(number) { succeeds == (1 <= number <= 300) }
+  claim if succeeds and order is :choose_wild(number) {
+    @attempts[@current].mountain == puzzles[6 + number - 1].mountain
   }
 
   match order {
