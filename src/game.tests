@@ -331,8 +331,16 @@ test "a dead stop from 1 m/s is told, though it leaves no bruise" {
 }
 
 type Number = Int where 0 <= it <= 7
+type WildNumber = Int where 0 <= it <= 301
 type Word = drop | ticks | look | ground | hint | mountains | next | clear | help
-type Step = say(Word) | add(Board) | shift(Number, Board) | remove(Number) | go(Number)
+
+type Step =
+  | say(Word)
+  | add(Board)
+  | shift(Number, Board)
+  | remove(Number)
+  | go(Number)
+  | go_wild(WildNumber)
 
 fn typed(step: Step) -> Text {
   match step {
@@ -341,6 +349,7 @@ fn typed(step: Step) -> Text {
     :shift(number, plank) => "move {number} {plank.column} {plank.row} {plank.angle}"
     :remove(number) => "remove {number}"
     :go(number) => "mountain {number}"
+    :go_wild(number) => "wild {number}"
   }
 }
 
@@ -358,14 +367,22 @@ test "whatever came before, answers fit a terminal and the hints still win" (ste
 data Told { boards: List<Board> = [], dropped: List<Board>? = none }
 
 // Boards that matter to the falls, so that tracing the wrong ones would show.
-const useful = handmade.flat_map(puzzle => puzzle.solution)
+const useful = (handmade + [wild_puzzles[0], wild_puzzles[299]]).flat_map(puzzle => puzzle.solution)
 
-type Play = drop | ticks | clear | add(u8) | shift(Number, u8) | remove(Number) | go(Number)
+type Play =
+  | drop
+  | ticks
+  | clear
+  | add(u8)
+  | shift(Number, u8)
+  | remove(Number)
+  | go(Number)
+  | go_wild(Bool)
 
 test "drop and ticks show the fall of the boards that the player has set" (plays: [Play; 12]) {
-  var game = Game.new(), current = 0, model = List.filled(handmade.size, Told {})
+  var game = Game.new(), current = 0, model = List.filled(puzzles.size, Told {})
   for play in plays[..] + [Play.drop, Play.ticks] {
-    land = handmade[current].mountain
+    land = puzzles[current].mountain
     edit told = model[current]
     match play {
       :drop => {
@@ -403,6 +420,11 @@ test "drop and ticks show the fall of the boards that the player has set" (plays
       :go(number) => {
         _ = game.answer(typed(:go(number)))
         if 1 <= number <= handmade.size { current = number - 1 }
+      }
+      :go_wild(is_first) => {
+        number = if is_first { 1 } else { 300 }
+        _ = game.answer(typed(:go_wild(number)))
+        current = 6 + number - 1
       }
     }
   }

@@ -5,11 +5,18 @@ import ./geometry { Segment, Vector, meter }
 import ./hit { Hit }
 import ./mountain { Mountain }
 import ./picture
-import ./puzzles { handmade }
+import ./puzzles { handmade, puzzles }
 import ./report
 import ./snapshot { Snapshot }
+import ./wild { wild_puzzles }
 
 fn plank(column: Int, row: Int, angle: Int) -> Board { Board { column, row, angle } }
+
+type Which = Int where 0 <= it < 300
+
+fn one_of_each_kind(which: Which) -> List<Mountain> {
+  [handmade[which % handmade.size].mountain, wild_puzzles[which].mountain]
+}
 
 // A board somewhere near the orange's path, since one anywhere else would change nothing.
 type Choice {
@@ -44,13 +51,13 @@ fn crosses(from: Vector, to: Vector, line: Segment) -> Bool {
     and 0.0 <= (gx * dy - gy * dx) / determinant <= 1.0
 }
 
-test "any layout gives a believable fall" (which: u8, choices: [Choice; 3]) {
-  land = handmade[Int(which) % handmade.size].mountain
+test "any layout gives a believable fall" (which: Which, choices: [Choice; 3]) {
+  land = each(one_of_each_kind(which))
   expect_believable(land, layout(land, choices))
 }
 
-test "ticks lists every snapshot, in order" (which: u8, choices: [Choice; 3]) {
-  land = handmade[Int(which) % handmade.size].mountain
+test "ticks lists every snapshot, in order" (which: Which, choices: [Choice; 3]) {
+  land = each(one_of_each_kind(which))
   traced = fall.trace(land, layout(land, choices))
   lines = report.ticks(traced)[2..]
   expect lines.size == traced.snapshots.size
@@ -60,8 +67,8 @@ test "ticks lists every snapshot, in order" (which: u8, choices: [Choice; 3]) {
   }
 }
 
-test "the picture marks the snapshots' cells, and no others" (which: u8, choices: [Choice; 3]) {
-  land = handmade[Int(which) % handmade.size].mountain
+test "the picture marks the snapshots' cells, and no others" (which: Which, choices: [Choice; 3]) {
+  land = each(one_of_each_kind(which))
   boards = layout(land, choices)
   traced = fall.trace(land, boards)
   bare = picture.draw(land, boards, none)
@@ -89,10 +96,10 @@ test "the picture marks the snapshots' cells, and no others" (which: u8, choices
 }
 
 test "whatever is drawn of a fall is within a row of where it was" (
-  which: u8,
+  which: Which,
   choices: [Choice; 3],
 ) {
-  land = handmade[Int(which) % handmade.size].mountain
+  land = each(one_of_each_kind(which))
   expect_drawn_in_place(land, layout(land, choices))
 }
 
@@ -169,16 +176,16 @@ test "an orange that skims the ground into a board turns back a few centimeters 
 }
 
 test "each mountain's winning fall is believable" {
-  puzzle = each(handmade)
+  puzzle = each(puzzles)
   expect_believable(puzzle.mountain, puzzle.solution)
 }
 
 // Few falls cut a corner of the reach where the child really stands, so this tries every column.
 test "wherever the child stands, the first move that touches the reach ends the fall" (
-  which: u8,
+  which: Which,
   choices: [Choice; 3],
 ) {
-  land = handmade[Int(which) % handmade.size].mountain
+  land = each(one_of_each_kind(which))
   boards = layout(land, choices)
   for child_column in 0..72 {
     moved = Mountain { ..land, child_column }

@@ -1,5 +1,6 @@
 import ./puzzles { handmade }
 import ./samples { hillside }
+import ./wild { wild_puzzles }
 
 test "the ground's height follows its slopes and cliffs" {
   expect hillside().height_at(0) == 24 * meter
@@ -111,8 +112,11 @@ fn shows(land: Mountain, line: Segment) -> Bool {
     .any(part => 0.0 < part < 1.0 and is_in_the_air(land, x + part * dx, y + part * dy))
 }
 
-test "every board on every mountain is refused as underground exactly if none of it shows" {
-  land = each(handmade).mountain
+// The six, and every 25th wild mountain.
+const sampled = handmade + List.filled_by(12, i => wild_puzzles[25 * i])
+
+test "every board is refused as underground exactly if none of it shows" {
+  land = each(sampled).mountain
   for column in 0..columns {
     for row in 0..rows {
       for notch in -5..=6 {
@@ -124,7 +128,7 @@ test "every board on every mountain is refused as underground exactly if none of
 }
 
 test "no board that's allowed comes within a millimeter of where the orange starts" {
-  land = each(handmade).mountain
+  land = each(sampled).mountain
   start = land.start()
   cross = [
     Segment { from: start.plus(Vector { x: -10, y: 0 }), to: start.plus(Vector { x: 10, y: 0 }) },
