@@ -175,6 +175,17 @@ test "an orange that skims the ground into a board turns back a few centimeters 
   expect hits.all(touch => distance_to(touch.wall, touch.before.position) < 300.0)
 }
 
+test "a short, slow move after a hit is rounded away from the wall, and not to the nearest" {
+  land = wild_puzzles[4].mountain
+  boards = [plank(4, 20, 0), plank(4, 20, 0), plank(28, 14, 15)]
+  expect_believable(land, boards)
+
+  // It's about 7.9 across and 2.3 up, and 8 and 2 would go into a board that rises at 15 degrees.
+  traced = fall.trace(land, boards)
+  end = traced.snapshots[75]
+  expect end.position.minus(traced.path[end.path_index - 1]) == Vector { x: 7, y: 3 }
+}
+
 test "each mountain's winning fall is believable" {
   puzzle = each(puzzles)
   expect_believable(puzzle.mountain, puzzle.solution)
@@ -365,13 +376,22 @@ fn expect_speeds_to_cover_the_distance(traced: Fall, walls: [Segment]) {
       doubt += 0.001 + time_lost(touch, walls)
     }
 
+    last_hit = traced.hits[start.hit_count..end.hit_count].last()
+    rounding = if last_hit is some(touch) and barely_clears(touch, time_left) { 1.0 } else { 0.5 }
     for (moved, speed) in [
       (end.position.x - at.x, end.velocity.x),
       (end.position.y - at.y, end.velocity.y),
     ] {
-      expect (F64(moved) - F64(speed) * time_left).abs() <= 0.5 + F64(speed.abs()) * doubt
+      expect (F64(moved) - F64(speed) * time_left).abs() <= rounding + F64(speed.abs()) * doubt
     }
   }
+}
+
+// The move after this hit gains less than a unit on its wall, so the nearest whole numbers might
+// point back into it. Such a move is rounded away from the wall instead.
+fn barely_clears(touch: Hit, time_left: F64) -> Bool {
+  wall = touch.wall
+  F64(wall.side(wall.from.plus(touch.after)).abs()) * time_left < distance(wall.from, wall.to)
 }
 
 // The height that the orange would reach if all of its speed went into climbing. Gravity acts a
