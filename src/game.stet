@@ -61,6 +61,12 @@ fn Game.obey(edit self, order: Command) -> List<Text> {
     @attempts[@current].last_fall == fall.trace(here.mountain, here.boards)
   }
 
+  // So is the drop that a hint has in mind.
+  claim if succeeds and order is :hint {
+    here = @attempts[@current]
+    result.has("Try: drop") == (fall.trace(here.mountain, here.boards).ending == :caught)
+  }
+
   // A wild number is always the same mountain, whatever came before.
   claim if order is :choose_wild(number) { succeeds == (1 <= number <= 300) }
   claim if succeeds and order is :choose_wild(number) {
