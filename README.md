@@ -1,6 +1,6 @@
 # An Orange Down the Mountain
 
-A bouncing puzzle for the terminal. An orange slips from a picnic at the summit, and a child waits at the bottom. Set a few angled boards so that it gets there unsquashed, on each of six mountains.
+A bouncing puzzle for the terminal. An orange slips from a picnic at the summit, and a child waits at the bottom. Set a few angled boards so that it gets there unsquashed, on each of six mountains, and then on 300 wild ones.
 
     stet build
     tmp/main
@@ -53,6 +53,16 @@ Type `drop` to let the orange go, `board COLUMN ROW ANGLE` to set a board, `hint
 
 An orange that's wedged in a crack stops dead, and its whole speed bruises it like a hit. The child catches one that comes in reach, even in passing.
 
+Slopes are hard to judge from the picture, so `ground` lists the ground's corners, each with the zone that runs on from it, and the child's column.
+
+## Wild mountains
+`wild NUMBER` goes to one of 300 more mountains, and `next` leads to them from mountain 6. Numbers 1 to 100 allow one board, 101 to 200 allow two, and 201 to 300 allow three. From 101 up, no single board wins.
+
+They're a fixed table, src/wild.txt, that's built into the program. tools/find_wild found them, by sketching random mountains and keeping the fair ones. Players share wins by number, so don't write the table again. To see the tool find one:
+
+    stet build tools/find_wild/main.stet -o tmp/find_wild
+    tmp/find_wild 137 137
+
 ## What's proved
 These hold for every fall, with any boards.
 
@@ -69,7 +79,9 @@ These hold for every fall, with any boards.
 
 And of the game:
 
-- Each of the six mountains has a legal layout that wins, and a drop with no boards loses. The compiler traces those twelve falls.
+- Each of the 306 mountains has a legal layout that wins with the boards allowed, and a drop with no boards loses. The compiler traces those 612 falls.
+- `wild` accepts just the numbers 1 to 300, and each opens its own mountain from the table, whatever you did before. That the table stays the same from one version to the next is only tested.
+- `hint` says "Try: drop" exactly when your boards would win. Neither it nor `ground` changes anything.
 - `drop` traces the mountain that you're on, with the boards that are set on it now. Only a win counts toward your best drop.
 - You never have more boards than the mountain allows, and each has passed the check for a legal place. What that check calls legal is only tested.
 - A change to your boards that's refused changes nothing, and no command touches another mountain's boards or drops.
@@ -77,7 +89,12 @@ And of the game:
 ## What's only tested
 - Whole falls are believable. With generated layouts, the orange never stops in midair, shows a speed while it lies still, or runs out of time. It never climbs more than 1 cm higher than the least energy that it has had allows, and its energy never rises by more than 10 cm of height before the last tick.
 - Every mountain can be won without a bruise, and the hints lead to a win from any layout.
-- A board is refused as underground exactly if none of it shows. That's tried for every board on every mountain.
+- A board is refused as underground exactly if none of it shows. That's tried for every board on the six, and on twelve of the wild mountains.
+- No single board wins wild 101 to 300. The tests try every legal board that comes within a millimeter of the orange's way, on all 200. slow/single_boards.stet tries every legal board anywhere, and is run by hand.
+- On each wild mountain, the hinted layout uses all the boards allowed, wins with no bruise, and loses without any one of them. In that win, the orange touches a board or the ground frozen, wet and warm.
+- Each wild mountain has the picnic ledge at its top, in snow, and all three zones, at least seven columns wide. The child shows whole, on the lowest ground, which is level across the reach.
+- No two wild mountains have the same outline. Each hundred allows the right number of boards, and has cliffs, hollows, ridges, long slopes and at least four orders of zones. The child is left of column 55 on at least 30 mountains.
+- Where `next` goes, which mountain a win points to, and which ones `mountains` lists.
 - All that's printed and read: that `ticks` shows the recorded positions and speeds, that the picture shows them to within a row, the report, and the reading of commands.
 
 ## What's checked at run time
