@@ -1,7 +1,10 @@
 # Notes
 
+## Open question
+Should rule 10 hold at the angles between the multiples of 15? The ticket for steps of 5 degrees asks for them on every mountain, and keeps the mountains as they are. But 133 such boards would win alone, on 43 of wild 101 to 300, as `board 5 17 -25` would on wild 117. The ticket doesn't name rule 10, so the rule is kept, and just those boards are refused. To allow them, rule 10 would have to cover only multiples of 15.
+
 ## Rules that must always hold
-1. My orange never skips through a board or the ground, however fast it goes.
+1. My orange never skips through a board or the ground, at any angle, however fast it goes.
 2. The same boards always give me the same fall, in whatever order I set them.
 3. All 306 mountains can be won with the boards that I'm given, and none can be won with no boards.
 4. The orange bounces high when frozen, sticks when wet and rolls when warm.
@@ -12,6 +15,7 @@
 9. Every bruise comes from a hit or a dead stop, by the same table of speeds, and the report's lines account for all of them.
 10. No single board wins a wild mountain that allows more, in any legal place, at any angle, even with bruises.
 11. A wild number is always the same mountain, in any run and whatever I did before, so a friend can replay my win.
+12. Every layout that I could set in steps of 15 degrees can still be set, and gives the same fall as it did then.
 
 ## Other rules
 - A column is one meter wide and a row is two meters tall. Rows count upward from 0.
@@ -19,7 +23,7 @@
 - A zone is a range of columns, and includes the air above it.
 - The orange has one condition at a time, and a new zone takes over only when the old condition has worn off.
 - Boards and the ground give the same bounce. Only the orange's condition changes it.
-- A wet orange sticks to slopes of up to 45 degrees, and slides down one of 60 or more.
+- A wet orange sticks to slopes of up to 45 degrees, and slides down one of 55 or more. One of 50 barely slows it.
 - In a hit, only the speed at right angles to the surface bruises. A hit at twice the bruising speed leaves two bruises, and so on.
 - The fourth bruise squashes the orange.
 - An orange that hits something eight times in one tick is wedged, and stops dead. That takes a corner between two surfaces. It may then slide or roll on from rest.
@@ -28,7 +32,9 @@
 - The orange turns back just short of what it hits. That's under a millimeter, unless it's skimming another surface, when it can be a few centimeters.
 - The child's reach is two meters to either side and at most three meters up, the very edge included. The drop ends with the first straight move that touches it, at the next bounce or the end of that tick. That's the landing place, even if it's just past the reach. That bounce's bruises count, and a fourth still squashes the orange. Nothing later counts.
 - A drop is lost if the orange leaves either side of the picture, stays in one spot for three seconds in one condition or for ten in any, or is still going after two minutes. One spot is 5 cm each way.
-- A board is six meters long, and its angle is a multiple of 15 degrees. One that's typed as -90 is listed as 90. Boards may cross each other, be partly buried or stick out of the picture. One can't be wholly buried, even with its tip at the surface, or go through the picnic.
+- A board is six meters long, and its angle is a multiple of 5 degrees. One that's typed as -90 is listed as 90. Its ends lie at its true angle, to the nearest unit of `ticks`, and that decides its bounces and where it can go. Boards may cross each other, be partly buried or stick out of the picture. One can't be wholly buried, even with its tip at the surface, or go through the picnic.
+- On wild 101 to 300, `board` and `move` refuse a board that would win alone, with "That board would win alone, and this mountain takes more than one." They do so whatever other boards are set, since those could be removed or be out of the orange's way. The other reasons for a refusal come first.
+- A board is drawn as it would be at the nearest multiple of 15 degrees, so 85 and -85 both look upright.
 - A board may go through the child, who reaches through boards.
 - Removing a board renumbers the ones after it.
 - The mountains are a fixed set: six that were made by hand, and 300 wild ones. Wild 1 to 100 allow one board, 101 to 200 two, and 201 to 300 three. A wild one has no name or story.
