@@ -1,4 +1,6 @@
 // Rules for whole falls, tried on generated layouts of the game's own mountains.
+import codec
+import sha256
 import ./board { Board }
 import ./fall { Fall }
 import ./geometry { Segment, Vector, meter }
@@ -189,6 +191,28 @@ test "a short, slow move after a hit is rounded away from the wall, and not to t
 test "each mountain's winning fall is believable" {
   puzzle = each(puzzles)
   expect_believable(puzzle.mountain, puzzle.solution)
+}
+
+// If this fails, an old win can no longer be replayed, so mend the code and not the hash.
+test "boards at multiples of 15 degrees give the falls that they always have" {
+  var falls = ""
+  for puzzle in handmade + [wild_puzzles[74], wild_puzzles[136], wild_puzzles[233]] {
+    land = puzzle.mountain
+
+    // Each of the hinted boards in turn is tilted every way.
+    for i, hinted in puzzle.solution {
+      for notch in -5..=6 {
+        var boards = copy puzzle.solution
+        boards[i] = plank(hinted.column, hinted.row, 15 * notch)
+        if land.obstacle_to(boards[i]) is not none { continue }
+        traced = fall.trace(land, boards)
+        falls.add((report.story(land, boards, traced) + report.ticks(traced)).join("\n"))
+      }
+    }
+  }
+
+  expect codec.hex(sha256.sha256(falls))
+    == "400a9ca744532c5aeee85373168097f91a0dc2ab0467cd4c489efef3534808ca"
 }
 
 // Few falls cut a corner of the reach where the child really stands, so this tries every column.
