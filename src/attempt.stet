@@ -10,20 +10,25 @@ pub type Attempt {
   pub readonly fewest_bruises: Int? = none,  // Among the drops that won.
 }
   claim @boards.size <= @mountain.max_boards
-  claim every plank in @boards { @mountain.obstacle_to(plank) is none }
+  claim every plank in @boards { is_legal(@mountain, plank) }
 
 pub table Refusal | message: Str {
   out_of_boards   | "All of your boards are in use. Move or remove one."
   no_such_board   | "There's no board with that number."
   underground     | "That board would be wholly underground."
   on_the_picnic   | "That board would go through the picnic."
+  wins_alone      | "That board would win alone, and this mountain takes more than one."
+}
+
+spec fn is_legal(mountain: Mountain, plank: Board) -> Bool {
+  mountain.obstacle_to(plank) is none
+    and if mountain.needs_several_boards { fall.trace(mountain, [plank]).ending != :caught }
 }
 
 pub fn Attempt.new(take mountain: Mountain) -> Attempt { Attempt { mountain } }
 
 pub fn Attempt.add(edit self, plank: Board) {
-  claim succeeds
-    == (old @boards.size < @mountain.max_boards and @mountain.obstacle_to(plank) is none)
+  claim succeeds == (old @boards.size < @mountain.max_boards and is_legal(@mountain, plank))
   claim @boards == if succeeds { old @boards + [plank] } else { old @boards }
   claim @keeps_all_but_boards(old self)
 
@@ -34,7 +39,7 @@ pub fn Attempt.add(edit self, plank: Board) {
 
 // Boards are numbered from 1.
 pub fn Attempt.move(edit self, number: Int, plank: Board) {
-  claim succeeds == (1 <= number <= old @boards.size and @mountain.obstacle_to(plank) is none)
+  claim succeeds == (1 <= number <= old @boards.size and is_legal(@mountain, plank))
   claim if succeeds {
     @boards == (old @boards)[..number - 1] + [plank] + (old @boards)[number..]
   }
@@ -101,5 +106,10 @@ fn check_place(mountain: Mountain, plank: Board) {
     some(:underground) => fail Refusal.underground
     some(:picnic) => fail Refusal.on_the_picnic
     none => {}
+  }
+
+  // The other boards make no difference, since they could be removed, or be out of the way.
+  if mountain.needs_several_boards and fall.trace(mountain, [plank]).ending == :caught {
+    fail Refusal.wins_alone
   }
 }

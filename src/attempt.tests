@@ -1,3 +1,4 @@
+import ./puzzles { handmade }
 import ./samples { hillside }
 
 fn plank(column: Int, row: Int, angle: Int) -> Board { Board { column, row, angle } }
@@ -21,6 +22,21 @@ test "a board can't be added or moved to a bad place, or changed if it isn't the
   expect attempt.move(each(0, 2), plank(20, 15, 0)) fails :no_such_board
   expect attempt.remove(each(Int.min_value(), 0, 2)) fails :no_such_board
   expect attempt.boards == [plank(10, 15, 0)]
+}
+
+test "a board that wins alone is refused if the mountain needs several, whatever else is set" {
+  ravine = handmade[3].mountain
+  winner = plank(40, 8, 0)
+  var usual = Attempt.new(ravine)
+  usual.add(winner)
+  expect usual.drop_orange().ending == :caught
+
+  var strict = Attempt.new(Mountain { ..ravine, needs_several_boards: true })
+  expect strict.add(winner) fails :wins_alone
+  strict.add(plank(70, 21, 0))
+  expect strict.add(winner) fails :wins_alone
+  expect strict.move(1, winner) fails :wins_alone
+  expect strict.boards == [plank(70, 21, 0)]
 }
 
 test "only a win counts as the best drop, and a worse win doesn't replace it" {

@@ -21,7 +21,13 @@ fn spans_the_grid(corners: [Corner]) -> Bool {
     and corners.map(corner => corner.column).is_sorted()
 }
 
-pub data Mountain { name: Text, ground: Ground, child_column: Column, max_boards: Size }
+pub data Mountain {
+  name: Text,
+  ground: Ground,
+  child_column: Column,
+  max_boards: Size,
+  needs_several_boards: Bool = false,  // A board that would win alone can't be set.
+}
 
 // Why a board can't go where the player asked.
 pub type Obstacle = underground | picnic

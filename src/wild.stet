@@ -20,6 +20,7 @@ fn parse_puzzle(line: Str) -> Puzzle {
     ground: ground.split_text("; ").list().flat_map(zone => parse_zone(zone)),
     child_column: parse_number(child_column),
     max_boards: parse_number(number).ceil_div(100),
+    needs_several_boards: parse_number(number) > 100,
   }
 
   Puzzle { mountain, solution: boards.split(',').map(place => parse_board(place)) }

@@ -13,6 +13,11 @@ test "the three hundreds allow one, two and three boards" {
     == List.filled(100, 1) + List.filled(100, 2) + List.filled(100, 3)
 }
 
+test "the wild mountains that allow several boards need several" {
+  expect wild_puzzles.map(puzzle => puzzle.mountain.needs_several_boards)
+    == List.filled(100, false) + List.filled(200, true)
+}
+
 // If this fails, a friend can no longer replay an old win, so mend the mountains and not the hash.
 test "each number is the mountain that it has always been" {
   mountains = wild_puzzles.map(puzzle => {
