@@ -12,7 +12,7 @@ pub type Column = Int where 0 <= it < columns
 pub type Row = Int where 0 <= it < rows  // Row 0 is the lowest.
 
 // In degrees from level. A positive angle rises to the right, and upright is always 90.
-pub type Angle = Int where -90 < it <= 90 and it % 15 == 0
+pub type Angle = Int where -90 < it <= 90 and it % 5 == 0
 
 pub fn cell_center(column: Int, row: Int) -> Vector {
   Vector { x: column * column_width + column_width / 2, y: row * row_height + row_height / 2 }
@@ -27,8 +27,11 @@ pub data Board { column: Column, row: Row, angle: Angle }
 
 Board is Ordered
 
-// Three meters times the sines of 0, 15, 30 and so on up to 90 degrees.
-const half_rises = [0, 7765, 15_000, 21_213, 25_981, 28_978, 30_000]
+// Three meters times the sines of 0, 5, 10 and so on up to 90 degrees.
+const half_rises = [
+  0, 2615, 5209, 7765, 10_261, 12_679, 15_000, 17_207, 19_284, 21_213, 22_981, 24_575, 25_981,
+  27_189, 28_191, 28_978, 29_544, 29_886, 30_000,
+]
 
 pub fn Board.middle(self) -> Vector { cell_center(@column, @row) }
 
@@ -37,8 +40,8 @@ pub fn Board.line(self) -> Segment {
   claim result.from.x + result.to.x == (2 * @column + 1) * meter
   claim result.from.y + result.to.y == (2 * @row + 1) * 2 * meter
 
-  notch = @angle.abs() / 15
-  half = Vector { x: half_rises[6 - notch], y: @angle.sign() * half_rises[notch] }
+  notch = @angle.abs() / 5
+  half = Vector { x: half_rises[18 - notch], y: @angle.sign() * half_rises[notch] }
   Segment { from: @middle().minus(half), to: @middle().plus(half) }
 }
 

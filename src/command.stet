@@ -29,7 +29,7 @@ pub table Mistake | message: Str {
   no_such_wild    | "The wild mountains are 1 to 300."
   bad_column      | "A column is a whole number from 0 to 71."
   bad_row         | "A row is a whole number from 0 to 21."
-  bad_angle       | "An angle is a multiple of 15 from -90 to 90."
+  bad_angle       | "An angle is a multiple of 5 from -90 to 90."
 }
 
 // Returns none for a blank line.

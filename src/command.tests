@@ -9,6 +9,17 @@ test "-90 is another way to type an upright board" {
   expect parse("move 1 7 14 -90") == parse("move 1 7 14 90")
 }
 
+test "an angle is any multiple of 5 from -90 to 90, and nothing else" {
+  degrees = each(-100..=100)
+  line = "{each("board", "move 1")} 7 14 {degrees}"
+  if degrees % 5 == 0 and degrees.abs() <= 90 {
+    (some(:add_board(plank)) | some(:move_board(_, plank))) = parse(line) else never
+    expect plank.angle == if degrees == -90 { 90 } else { degrees }
+  } else {
+    expect parse(line) fails :bad_angle
+  }
+}
+
 test "case and spacing don't matter" {
   expect parse("  DROP\t") == :drop
   expect parse("Remove   2") == :remove_board(2)
@@ -18,7 +29,7 @@ test "case and spacing don't matter" {
 test "a number that's out of range, or isn't one, is named" {
   expect parse("board {each("-1", "72", "x", "99999999999999999999")} 0 0") fails :bad_column
   expect parse("board 0 {each("-1", "22", "1.5")} 0") fails :bad_row
-  expect parse("board 0 0 {each("-105", "105", "20", "up")}") fails :bad_angle
+  expect parse("board 0 0 {each("-105", "105", "21", "up")}") fails :bad_angle
 }
 
 test "a command with the wrong words after it shows how to type it" {

@@ -231,7 +231,7 @@ const commands = """
 
   Wild 1 to 100 allow one board, 101 to 200 two, and 201 to 300 three.
 
-  A board is six columns long, and its angle is a multiple of 15:
+  A board is six columns long, and its angle is a multiple of 5:
   0 is level, 45 is /, -45 is \\ and 90 is upright.
   """
 

@@ -197,7 +197,10 @@ test "a line that can't be obeyed gets a reason, and changes nothing" {
     ("ticks", "Type drop first."),
     ("remove 1", "There's no board with that number."),
     ("board 10 1 0", "That board would be wholly underground."),
-    ("board 10 15 10", "An angle is a multiple of 15 from -90 to 90."),
+    ("board 10 15 7", "An angle is a multiple of 5 from -90 to 90."),
+    ("board 10 15 95", "An angle is a multiple of 5 from -90 to 90."),
+    ("board 10 15 -95", "An angle is a multiple of 5 from -90 to 90."),
+    ("board 10 15 2.5", "An angle is a multiple of 5 from -90 to 90."),
   )
 
   var game = Game.new()
@@ -252,6 +255,82 @@ test "an upright board gives the same fall whether it's typed as 90 or -90" {
   })
 
   expect answers[0] == answers[1]
+}
+
+test "help tells of the step between angles" {
+  var game = Game.new()
+  expect game.answer("help").has("A board is six columns long, and its angle is a multiple of 5:")
+}
+
+test "a board is listed at the angle that was typed, but for -90" {
+  var game = Game.new()
+  expect last_line(edit game, "board 10 15 10") == "  1: column 10, row 15, angle 10"
+  expect last_line(edit game, "move 1 10 15 -85") == "  1: column 10, row 15, angle -85"
+  expect last_line(edit game, "move 1 10 15 -90") == "  1: column 10, row 15, angle 90"
+}
+
+// Makes the move, and returns the line that sums up the drop after it.
+fn loss_after(edit game: Game, move: Str) -> Text {
+  _ = game.answer(move)
+  answer = game.answer("drop")
+  expect not is_win(answer)
+  answer.first_where(line => line.starts_with("Bruises: ")) else panic("a drop is summed up")
+}
+
+test "-35 wins the first mountain from a place where -30 and -45 lose" {
+  var game = Game.new()
+  expect last_line(edit game, "board 4 16 -35") == "  1: column 4, row 16, angle -35"
+  expect game.answer("hint") == ["Try: drop"]
+
+  answer = game.answer("drop")
+  expect answer.any(line => line.starts_with("  1.00 s") and line.ends_with("board 1 at 7 m/s"))
+  expect answer.has("Bruises: 0. Condition: warm. Landing place: column 64, row 1, in the desert.")
+  expect is_win(answer)
+  expect loss_after(edit game, "move 1 4 16 -30").contains("column 13,")
+  expect loss_after(edit game, "move 1 4 16 -45").contains("column 15,")
+}
+
+test "-40 wins wild 75 from a place where -45 loses" {
+  var game = Game.new()
+  for line in ["wild 75", "board 6 19 -40"] { _ = game.answer(line) }
+  answer = game.answer("drop")
+  expect answer.has(perfect) and answer.any(line => line.contains("place: column 64, row 4,"))
+  expect loss_after(edit game, "move 1 6 19 -45").contains("column 7,")
+}
+
+test "-25 and 65 win wild 137 from places where -30 and 65 lose" {
+  var game = Game.new()
+  for line in ["wild 137", "board 8 17 -25", "board 23 10 65"] { _ = game.answer(line) }
+  answer = game.answer("drop")
+  expect answer.has("Bruises: 0. Condition: wet. Landing place: column 58, row 4, in the forest.")
+  expect is_win(answer)
+
+  loss = loss_after(edit game, "move 1 8 17 -30")
+  expect loss.starts_with("Bruises: 1.") and loss.contains("column 34,")
+}
+
+test "a board's true angle decides whether it's underground or through the picnic" {
+  var game = Game.new()
+  expect game.answer("board 16 10 -15") == ["That board would be wholly underground."]
+  expect last_line(edit game, "board 16 10 -20") == "  1: column 16, row 10, angle -20"
+  expect game.answer("move 1 1 18 20") == ["That board would go through the picnic."]
+  expect last_line(edit game, "look") == "  1: column 16, row 10, angle -20"
+  expect last_line(edit game, "move 1 1 18 15") == "  1: column 1, row 18, angle 15"
+}
+
+test "a board that would win wild 117 alone gets a reason, and changes nothing" {
+  reason: List<Text> = ["That board would win alone, and this mountain takes more than one."]
+  var game = Game.new()
+  bare = game.answer("wild 117")
+  expect game.answer("board 5 17 -25") == reason
+  expect game.answer("look") == bare
+
+  view = game.answer("board 5 17 -20")
+  expect view.last() == "  1: column 5, row 17, angle -20"
+  expect game.answer("move 1 5 17 -25") == reason
+  expect game.answer("board 5 17 -25") == reason
+  expect game.answer("look") == view
+  expect game.answer("ticks") == ["Type drop first."]
 }
 
 // The answers to drop and to ticks, in a new game.

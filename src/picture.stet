@@ -32,7 +32,7 @@ table raised_half(steepness: Int) -> List<(Int, Int)> {
 table board_symbols(angle: Int) -> (u8, u8) {
   0         => ('=', '=')
   15 or -15 => ('_', '"')
-  90        => ('|', '|')
+  90 or -90 => ('|', '|')
   30..=75   => ('/', '/')
   else      => ('\\', '\\')
 }
@@ -78,10 +78,12 @@ fn Canvas.draw_child(edit self, mountain: Mountain) {
   @write(mountain.child_column - 1, row, "/ \\")
 }
 
+// A board is drawn at the nearest multiple of 15 degrees.
 fn Canvas.draw_board(edit self, plank: Board) {
-  (lower, upper) = board_symbols(plank.angle)
-  uphill = if plank.angle < 0 { -1 } else { 1 }
-  for (across, up) in raised_half(plank.angle.abs()) {
+  angle = 15 * (plank.angle + 7).floor_div(15)
+  (lower, upper) = board_symbols(angle)
+  uphill = if angle < 0 { -1 } else { 1 }
+  for (across, up) in raised_half(angle.abs()) {
     @put(plank.column + uphill * across, plank.row + up, upper)
     @put(plank.column - uphill * across, plank.row - up, lower)
   }

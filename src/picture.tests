@@ -46,7 +46,7 @@ test "a dead stop's bruise shows where it happened, once the orange has rolled a
   expect draw(oasis, boards, fall.trace(oasis, boards)).has(`12 |############^^^^^^"""3X__*\2`)
 }
 
-test "each angle looks different" {
+test "each multiple of 15 degrees looks different" {
   boards = List.filled_by(9, i => Board { column: 3 + 8 * i, row: 20, angle: 15 * (i - 2) })
   expect draw(cliff(:snow, 2), boards, none)[..3].join("\n") == `
     21 | \                                   /      //      /      /       |
@@ -54,6 +54,17 @@ test "each angle looks different" {
     19 |     \                           /       //       /        /       |
     `
 }
+
+fn drawn_at(angle: Int) -> List<Text> {
+  draw(handmade[0].mountain, [Board { column: 40, row: 15, angle }], none)
+}
+
+test "a board is drawn as it would be at the nearest multiple of 15 degrees" {
+  nearest = 15 * each(-5..=5)
+  expect drawn_at(nearest + each(-5, 5)) == drawn_at(nearest)
+}
+
+test "85 and -85 both look upright" { expect drawn_at(each(85, -85)) == drawn_at(90) }
 
 test "a board anywhere leaves the picture its size" (plank: Board) {
   lines = draw(hillside(), [plank], fall.trace(hillside(), [plank]))

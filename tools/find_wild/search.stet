@@ -35,6 +35,7 @@ pub fn solve(edit rng: Rng, land: Mountain) -> List<Board>? {
 
 fn wins(land: Mountain, boards: [Board]) -> Bool { fall.trace(land, boards).ending == :caught }
 
+// The table was found in steps of 15 degrees, and finer ones would find other mountains.
 fn legal_boards(land: Mountain) -> List<Board> {
   var boards = List<Board>()
   for column in 0..columns {
