@@ -22,10 +22,10 @@ test "from four and a half meters, a frozen orange bounces over two, and the oth
 }
 
 test "a wet orange sticks to a board of up to 45 degrees, and slides off a steeper one" {
-  angle = each(0, -15, -30, -45, -60)
+  angle = -5 * each(0..=12)
   fall = trace(cliff(:forest, 5), [plank(6, 4, angle)])
   expect fall.ending == :stopped
-  expect (fall.last.position.y > 6 * meter) == (angle != -60)
+  expect (fall.last.position.y > 6 * meter) == (angle >= -45)
 }
 
 test "a warm orange rolls down a gentle slope, where a wet one sticks" {

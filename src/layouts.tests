@@ -25,7 +25,7 @@ type Choice {
   when: u8,
   across: Int where -3 <= it <= 3,
   up: Int where -1 <= it <= 1,
-  notch: Int where -5 <= it <= 6,
+  notch: Int where -17 <= it <= 18,
 }
 
 fn layout(land: Mountain, choices: [Choice]) -> List<Board> {
@@ -35,7 +35,7 @@ fn layout(land: Mountain, choices: [Choice]) -> List<Board> {
     near = snapshots[Int(choice.when) % snapshots.size].position
     column = board.Column.of(board.column_of(near) + choice.across) else continue
     row = board.Row.of(board.row_of(near) + choice.up) else continue
-    candidate = plank(column, row, 15 * choice.notch)
+    candidate = plank(column, row, 5 * choice.notch)
     if land.obstacle_to(candidate) is none { boards.push(candidate) }
   }
 
@@ -262,8 +262,8 @@ test "whichever board meets the ground, the report accounts for every bruise" {
   for column in 5..72 {
     surface = land.height_at(column * meter) / (2 * meter)
     for row in surface - 1..=surface + 1 {
-      for notch in -5..=6 {
-        piece = plank(column, row, 15 * notch)
+      for notch in -17..=18 {
+        piece = plank(column, row, 5 * notch)
         if land.obstacle_to(piece) is not none { continue }
         expect_bruises_to_add_up(land, [piece], fall.trace(land, [piece]))
       }

@@ -119,8 +119,8 @@ test "every board is refused as underground exactly if none of it shows" {
   land = each(sampled).mountain
   for column in 0..columns {
     for row in 0..rows {
-      for notch in -5..=6 {
-        plank = Board { column, row, angle: 15 * notch }
+      for notch in -17..=18 {
+        plank = Board { column, row, angle: 5 * notch }
         expect (land.obstacle_to(plank) == :underground) == not shows(land, plank.line())
       }
     }
@@ -137,8 +137,8 @@ test "no board that's allowed comes within a millimeter of where the orange star
 
   for column in 0..9 {
     for row in 0..rows {
-      for notch in -5..=6 {
-        plank = Board { column, row, angle: 15 * notch }
+      for notch in -17..=18 {
+        plank = Board { column, row, angle: 5 * notch }
         if cross.any(arm => arm.touches(plank.line())) {
           expect land.obstacle_to(plank) is not none
         }

@@ -1,5 +1,6 @@
 import codec
 import sha256
+import ./attempt { Attempt }
 import ./condition { Condition }
 import ./fall
 import ./geometry { Segment, Vector, meter }
@@ -121,8 +122,8 @@ fn boards_in_the_way(land: Mountain) -> Set<Board> {
     (low, high) = (min(move.from.y, move.to.y) / meter / 2, max(move.from.y, move.to.y) / meter / 2)
     for column in max(left - 3, 0)..min(right + 4, 72) {
       for row in max(low - 2, 0)..min(high + 3, 22) {
-        for notch in -5..=6 {
-          plank = Board { column, row, angle: 15 * notch }
+        for notch in -17..=18 {
+          plank = Board { column, row, angle: 5 * notch }
           if may_meet(plank.line(), move) { boards.add(plank) }
         }
       }
@@ -139,8 +140,8 @@ test "a board that isn't in the way leaves the fall as it is with no boards" {
   in_the_way = boards_in_the_way(land)
   for column in 0..72 {
     for row in 0..22 {
-      for notch in -5..=6 {
-        plank = Board { column, row, angle: 15 * notch }
+      for notch in -17..=18 {
+        plank = Board { column, row, angle: 5 * notch }
         if in_the_way.has(plank) or land.obstacle_to(plank) is not none { continue }
         expect fall.trace(land, [plank]) == bare
       }
@@ -148,11 +149,15 @@ test "a board that isn't in the way leaves the fall as it is with no boards" {
   }
 }
 
+// Nor is any board refused that could be set in steps of 15 degrees.
 test "no single board wins a wild mountain that allows more" {
   set_time_limit(120s)
   land = each(wild_puzzles[100..]).mountain
   expect not wins(land, [])
   for plank in boards_in_the_way(land) {
-    if land.obstacle_to(plank) is none { expect not wins(land, [plank]) }
+    if land.obstacle_to(plank) is not none or not wins(land, [plank]) { continue }
+    var attempt = Attempt.new(land)
+    expect attempt.add(plank) fails :wins_alone
+    expect plank.angle % 15 != 0
   }
 }
