@@ -29,7 +29,7 @@ Should rule 10 hold at the angles between the multiples of 15? The ticket for st
 - An orange that hits something eight times in one tick is wedged, and stops dead. That takes a corner between two surfaces. It may then slide or roll on from rest.
 - The whole speed that a wedged orange has after the eighth hit bruises it as one hit of that speed would. These bruises show as `X`, and can squash it. If the eighth hit has already ended the drop, the stop adds no bruise and no line.
 - A stop from 1 m/s or more gets a line in the report, after that tick's hits, with its speed rounded down and any bruises. A slower one gets none.
-- The orange turns back just short of what it hits. That's under a millimeter, unless it's skimming another surface, when it can be a few centimeters.
+- The orange turns back just short of what it hits. That's under a millimeter, unless it's skimming another surface or a corner of the ground, when it can be a few centimeters.
 - The child's reach is two meters to either side and at most three meters up, the very edge included. The drop ends with the first straight move that touches it, at the next bounce or the end of that tick. That's the landing place, even if it's just past the reach. That bounce's bruises count, and a fourth still squashes the orange. Nothing later counts.
 - A drop is lost if the orange leaves either side of the picture, stays in one spot for three seconds in one condition or for ten in any, or is still going after two minutes. One spot is 5 cm each way.
 - A board is six meters long, and its angle is a multiple of 5 degrees. One that's typed as -90 is listed as 90. Its ends lie at its true angle, to the nearest unit of `ticks`, and that decides its bounces and where it can go. Boards may cross each other, be partly buried or stick out of the picture. One can't be wholly buried, even with its tip at the surface, or go through the picnic.

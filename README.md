@@ -87,7 +87,7 @@ And of the game:
 - A change to your boards that's refused changes nothing, and no command touches another mountain's boards or drops.
 
 ## What's only tested
-- Whole falls are believable. With generated layouts, the orange never stops in midair, shows a speed while it lies still, or runs out of time. It never climbs more than 1 cm higher than the least energy that it has had allows, and its energy never rises by more than 10 cm of height before the last tick.
+- Whole falls are believable. With generated layouts, the orange never stops in midair or shows a speed while it lies still. It runs out of time only very rarely, as it can by creeping down the snow on wild 265. It never climbs more than 1 cm higher than the least energy that it has had allows, and its energy never rises by more than 10 cm of height before the last tick.
 - Every mountain can be won without a bruise, and the hints lead to a win from any layout.
 - A board is refused as underground exactly if none of it shows. That's tried for every board on the six, and on twelve of the wild mountains.
 - No single board wins wild 101 to 300. The tests try every legal board that comes within a millimeter of the orange's way, on all 200. slow/single_boards.stet tries every legal board anywhere, and is run by hand.

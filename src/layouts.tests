@@ -188,6 +188,29 @@ test "a short, slow move after a hit is rounded away from the wall, and not to t
   expect end.position.minus(traced.path[end.path_index - 1]) == Vector { x: 7, y: 3 }
 }
 
+// These two are exceptions to expect_believable, and so rare that generated layouts seldom meet
+// them. Old falls have to stay as they are.
+test "an orange that skims a corner of the ground turns back a few millimeters short of it" {
+  (number, boards) = each(
+    (251, [plank(11, 12, 0), plank(8, 11, -15), plank(8, 17, -75)]),
+    (146, [plank(42, 8, -25), plank(38, 10, -40), plank(15, 13, -70)]),
+  )
+
+  hits = fall.trace(wild_puzzles[number - 1].mountain, boards).hits
+  expect hits.any(touch => distance_to(touch.wall, touch.before.position) > 26.0)
+  expect hits.all(touch => distance_to(touch.wall, touch.before.position) < 27.0)
+}
+
+test "a frozen orange that creeps down a gentle slope is lost after two minutes" {
+  boards = each(
+    [plank(2, 18, -45), plank(3, 20, -15), plank(49, 3, 30)],
+    [plank(2, 16, 45), plank(6, 19, -25), plank(49, 3, -35)],
+  )
+
+  traced = fall.trace(wild_puzzles[264].mountain, boards)
+  expect (traced.ending, traced.last.tick, traced.last.condition) == (:out_of_time, 2400, :frozen)
+}
+
 test "each mountain's winning fall is believable" {
   puzzle = each(puzzles)
   expect_believable(puzzle.mountain, puzzle.solution)
