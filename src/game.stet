@@ -7,7 +7,7 @@ import ./fall
 import ./geometry { meter }
 import ./mountain { Mountain, reach_across, reach_up }
 import ./picture
-import ./puzzles { Puzzle, handmade, puzzles }
+import ./puzzles { Puzzle, handmade, needs_several_from_wild_101, puzzles }
 import ./report
 import ./wild { wild_puzzles }
 
@@ -67,6 +67,11 @@ fn Game.obey(edit self, order: Command) -> List<Text> {
     result.has("Try: drop") == (fall.trace(here.mountain, here.boards).ending == :caught)
   }
 
+  // No single board wins wild 101 to 300.
+  claim if order is :drop and @current >= 6 + 100 and @attempts[@current].boards.size == 1 {
+    @attempts[@current].last_fall is some(traced) and traced.ending != :caught
+  }
+
   // A wild number is always the same mountain, whatever came before.
   claim if order is :choose_wild(number) { succeeds == (1 <= number <= 300) }
   claim if succeeds and order is :choose_wild(number) {
@@ -91,7 +96,12 @@ fn Game.obey(edit self, order: Command) -> List<Text> {
       if @current + 1 == puzzles.size { return ["This is the last mountain."] }
       @go_to(@current + 1)
     }
-    :drop => return @drop_orange()
+    :drop => {
+      proof needs_several_from_wild_101(@current)
+      here = @attempts[@current]
+      prove if here.boards.size == 1 { here.boards == [here.boards[0]] }
+      return @drop_orange()
+    }
     :ticks => return report.ticks(@attempts[@current].last_fall else return ["Type drop first."])
     :ground => return ground_list(@attempts[@current].mountain)
     :hint => return [hint(puzzles[@current], @attempts[@current].boards)]

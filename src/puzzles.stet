@@ -21,6 +21,11 @@ pub proof fn every_mountain_is_a_puzzle() {
   claim all_need_boards
 }
 
+pub proof fn needs_several_from_wild_101(index: Int) {
+  require 0 <= index < puzzles.size
+  claim puzzles[index].mountain.needs_several_boards == (index >= 6 + 100)
+}
+
 fn Puzzle.is_solved(self) -> Bool {
   @solution.size <= @mountain.max_boards
     and @solution.all(piece => @mountain.obstacle_to(piece) is none)
