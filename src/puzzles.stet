@@ -13,11 +13,12 @@ pub const puzzles: List<Puzzle> = handmade + wild_puzzles
 
 // The compiler traces these falls, so a change that spoils a mountain fails the proof.
 const all_can_be_won = puzzles.all(puzzle => puzzle.is_solved())
+const no_hint_is_refused = puzzles.all(puzzle => not puzzle.hints_a_lone_winner())
 const all_need_boards = puzzles.all(puzzle => fall.trace(puzzle.mountain, []).ending != :caught)
 
 pub proof fn every_mountain_is_a_puzzle() {
   claim puzzles.size == 306
-  claim all_can_be_won
+  claim all_can_be_won and no_hint_is_refused
   claim all_need_boards
 }
 
@@ -30,6 +31,12 @@ fn Puzzle.is_solved(self) -> Bool {
   @solution.size <= @mountain.max_boards
     and @solution.all(piece => @mountain.obstacle_to(piece) is none)
     and fall.trace(@mountain, @solution).ending == :caught
+}
+
+// Such a board couldn't be set.
+fn Puzzle.hints_a_lone_winner(self) -> Bool {
+  @mountain.needs_several_boards
+    and @solution.any(piece => fall.trace(@mountain, [piece]).ending == :caught)
 }
 
 fn corner(column: Int, row: Int, zone: Zone) -> Corner { Corner { column, row, zone } }
