@@ -53,12 +53,14 @@ Type `drop` to let the orange go, `board COLUMN ROW ANGLE` to set a board, `hint
 
 An orange that's wedged in a crack stops dead, and its whole speed bruises it like a hit. The child catches one that comes in reach, even in passing.
 
+A board's angle is a multiple of 5 from -90 to 90, where 0 is level and 45 rises to the right. The picture shows it at the nearest multiple of 15, but the orange meets it at its true angle.
+
 Slopes are hard to judge from the picture, so `ground` lists the ground's corners, each with the zone that runs on from it, and the child's column.
 
 ## Wild mountains
-`wild NUMBER` goes to one of 300 more mountains, and `next` leads to them from mountain 6. Numbers 1 to 100 allow one board, 101 to 200 allow two, and 201 to 300 allow three. From 101 up, no single board wins.
+`wild NUMBER` goes to one of 300 more mountains, and `next` leads to them from mountain 6. Numbers 1 to 100 allow one board, 101 to 200 allow two, and 201 to 300 allow three. From 101 up, no single board wins. A few boards would, all at angles between the multiples of 15, so `board` and `move` refuse those and say why.
 
-They're a fixed table, src/wild.txt, that's built into the program. tools/find_wild found them, by sketching random mountains and keeping the fair ones. Players share wins by number, so don't write the table again. To see the tool find one:
+They're a fixed table, src/wild.txt, that's built into the program. tools/find_wild found them, by sketching random mountains and keeping the ones that were fair in steps of 15 degrees. Players share wins by number, so don't write the table again. To see the tool find one:
 
     stet build tools/find_wild/main.stet -o tmp/find_wild
     tmp/find_wild 137 137
@@ -66,7 +68,7 @@ They're a fixed table, src/wild.txt, that's built into the program. tools/find_w
 ## What's proved
 These hold for every fall, with any boards.
 
-- **It never skips through anything.** The orange's path, from the picnic to its landing place, never touches or crosses a board or the ground, at any speed. The positions recorded for each tick lie along that path, in order. A board is centered where you set it, but its length and angle are only tested.
+- **It never skips through anything.** The orange's path, from the picnic to its landing place, never touches or crosses a board or the ground, at any speed or angle. The positions recorded for each tick lie along that path, in order. A board is centered where you set it, but its length and angle are only tested.
 - **The same boards give the same fall,** in whatever order they're set. Two boards that lie in the same place are the same board. A fall is traced in whole numbers, with no clock and no randomness.
 - **Speeds agree with positions.** Only gravity and hits change the speed. A tick with no hit moves the orange by exactly the speed recorded for it. Between hits it goes no farther across or up than its speed allows, and never against it, but just how far is only tested. An orange that's wedged, with eight hits in one tick, has no speed. That takes two surfaces, since none is hit twice running in a tick, leaving aside a hit on its very tip.
 - **Every hit bruises by the table above,** according to its speed at right angles to the surface, or head on at a board's tip. Each hit names one of your boards or the ground, but that the orange is really there is only tested.
@@ -79,18 +81,21 @@ These hold for every fall, with any boards.
 
 And of the game:
 
-- Each of the 306 mountains has a legal layout that wins with the boards allowed, and a drop with no boards loses. The compiler traces those 612 falls.
+- Each of the 306 mountains has a legal layout that wins with the boards allowed, and a drop with no boards loses. The compiler traces those falls.
+- No drop with a single board wins wild 101 to 300. The rule is checked on every `board` and `move` there, by tracing that board's fall alone. It's refused for that only if it would win, and never on another mountain.
 - `wild` accepts just the numbers 1 to 300, and each opens its own mountain from the table, whatever you did before. That the table stays the same from one version to the next is only tested.
 - `hint` says "Try: drop" exactly when your boards would win. Neither it nor `ground` changes anything.
 - `drop` traces the mountain that you're on, with the boards that are set on it now. Only a win counts toward your best drop.
-- You never have more boards than the mountain allows, and each has passed the check for a legal place. What that check calls legal is only tested.
+- You never have more boards than the mountain allows, and each has passed the checks for a legal place. Which boards count as underground or through the picnic is only tested.
 - A change to your boards that's refused changes nothing, and no command touches another mountain's boards or drops.
 
 ## What's only tested
 - Whole falls are believable. With generated layouts, the orange never stops in midair or shows a speed while it lies still. It runs out of time only very rarely, as it can by creeping down the snow on wild 265. It never climbs more than 1 cm higher than the least energy that it has had allows, and its energy never rises by more than 10 cm of height before the last tick.
 - Every mountain can be won without a bruise, and the hints lead to a win from any layout.
 - A board is refused as underground exactly if none of it shows. That's tried for every board on the six, and on twelve of the wild mountains.
-- No single board wins wild 101 to 300. The tests try every legal board that comes within a millimeter of the orange's way, on all 200. slow/single_boards.stet tries every legal board anywhere, and is run by hand.
+- A board's ends lie at its true angle, to the nearest unit, and it's drawn at the nearest multiple of 15. That's tried at all 36 angles.
+- Layouts in steps of 15 degrees give the falls that they always have. A sample of them is pinned to the last digit.
+- No board at a multiple of 15 degrees is refused for winning alone. The tests try every board that comes within a millimeter of the orange's way, on all of wild 101 to 300. slow/single_boards.stet tries every board anywhere, and is run by hand.
 - On each wild mountain, the hinted layout uses all the boards allowed, wins with no bruise, and loses without any one of them. In that win, the orange touches a board or the ground frozen, wet and warm.
 - Each wild mountain has the picnic ledge at its top, in snow, and all three zones, at least seven columns wide. The child shows whole, on the lowest ground, which is level across the reach.
 - No two wild mountains have the same outline. Each hundred allows the right number of boards, and has cliffs, hollows, ridges, long slopes and at least four orders of zones. The child is left of column 55 on at least 30 mountains.
