@@ -66,18 +66,20 @@ They're a fixed table, src/wild.txt, that's built into the program. tools/find_w
     tmp/find_wild 137 137
 
 ## What's proved
-These hold for every fall, with any boards.
+These hold for every fall, with any boards. A tick is a twentieth of a second. A hit is any touch of a board or the ground, and its speed is the part that goes straight into the surface, or head on into a tip.
 
 - **It never skips through anything.** The orange's path, from the picnic to its landing place, never touches or crosses a board or the ground, at any speed or angle. The positions recorded for each tick lie along that path, in order. A board is centered where you set it, but its length and angle are only tested.
 - **The same boards give the same fall,** in whatever order they're set. Two boards that lie in the same place are the same board. A fall is traced in whole numbers, with no clock and no randomness.
-- **Speeds agree with positions.** Only gravity and hits change the speed. A tick with no hit moves the orange by exactly the speed recorded for it. Between hits it goes no farther across or up than its speed allows, and never against it, but just how far is only tested. An orange that's wedged, with eight hits in one tick, has no speed. That takes two surfaces, since none is hit twice running in a tick, leaving aside a hit on its very tip.
-- **Every hit bruises by the table above,** according to its speed at right angles to the surface, or head on at a board's tip. Each hit names one of your boards or the ground, but that the orange is really there is only tested.
-- **Every dead stop bruises by the same table,** according to the whole speed that the eighth hit left. A stop is left out only if that hit had already ended the drop.
+- **Speeds agree with positions.** Only gravity and hits change the speed. A tick with no hit moves the orange by exactly the speed recorded for it. In a tick with hits, no move goes against the orange's speed, or farther than a whole tick would take it, but just how far is only tested.
+- **Every hit bruises by the table above,** according to its speed.
+- **Eight hits in one tick wedge the orange, and it stops dead.** The whole speed that it had left bruises it by the same table, unless the eighth hit had already ended the drop. One surface alone can't wedge it, except at its very tip.
 - **Every bruise comes from a hit or a dead stop,** and the bruises of the events in the report add up to the total. How those events are printed is only tested.
-- **Every hit bounces as its condition says,** at any angle. A frozen orange gets back at least 70% of a speed of 4 m/s or more. A wet one doesn't bounce, and stops dead unless the hit is a glancing one. A warm one gets back at most a quarter, and loses at most a twentieth of the hit's speed from its roll. For those two, rounding is allowed 2.5 cm/s. No hit adds more speed than 0.1% and 0.1 m/s.
-- **Conditions follow the zones** in every tick, and linger for just the times in the table.
+- **Every hit bounces as its condition says,** at any angle. A frozen orange gets back at least 70% of the hit's speed, if that's 4 m/s or more. A wet one doesn't bounce, and stops dead unless the hit is a glancing one. A warm one gets back at most a quarter, and loses at most a twentieth of the hit's speed from its roll. For those two, rounding is allowed 2.5 cm/s. No hit adds more speed than 0.1% and 0.1 m/s.
+- **Conditions follow the zones** in every tick, and linger for just the times in the table. Which zone gives which condition is only tested.
 - **You win exactly when the path touches the child's reach and the orange has at most three bruises,** at any speed. The reach is 2 m to either side of the child's feet and at most 3 m above them, the edge included. The first straight move that touches it is the last, and at most one hit follows. Where the child's feet are is only tested.
 - **Every drop ends,** within two minutes. It only counts as stopped after three seconds in one spot and one condition, or ten in one spot. That a fourth bruise ends the drop at once is only tested.
+
+Bruises and bounces are proved for the board or stretch of ground that the program says was hit. That it picks the right one, and the right side of it, and that the orange is really there, is only tested. Very rarely it's wrong at a corner of the ground, and the orange bounces off nothing (see REVIEWS.md).
 
 And of the game:
 
@@ -87,7 +89,7 @@ And of the game:
 - `hint` says "Try: drop" exactly when your boards would win. Neither it nor `ground` changes anything.
 - `drop` traces the mountain that you're on, with the boards that are set on it now. Only a win counts toward your best drop.
 - You never have more boards than the mountain allows, and each has passed the checks for a legal place. Which boards count as underground or through the picnic is only tested.
-- A change to your boards that's refused changes nothing, and no command touches another mountain's boards or drops.
+- A change to your boards that's refused changes nothing, and a command can only change the boards or drops of the mountain that you type it on. That a mountain keeps them as you leave it is only tested.
 
 ## What's only tested
 - Whole falls are believable. With generated layouts, the orange never stops in midair or shows a speed while it lies still. It runs out of time only very rarely, as it can by creeping down the snow on wild 265. It never climbs more than 1 cm higher than the least energy that it has had allows, and its energy never rises by more than 10 cm of height before the last tick.
