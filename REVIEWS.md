@@ -9,7 +9,7 @@
 - By a caller that isn't committed: every single board near the orange's way, every nearby replacement for one hinted board, and 14 million random layouts. It looked for panics, odd bounces and stops, and in the random ones for energy from nowhere and an orange underground.
 
 ### One bug
-**An orange that meets the very top of a corner of the ground can bounce off nothing.** Only seven layouts showed it. Enter each input below a command to a line, and then `drop` and `ticks`. Speeds are in the units of `ticks`, where 500 is 1 m/s. All four drops lose, but I don't know that any should win.
+**An orange that meets the very top of a corner of the ground can bounce off nothing.** Only six layouts showed it. Enter each input below a command to a line, and then `drop` and `ticks`. Speeds are in the units of `ticks`, where 500 is 1 m/s. All four drops lose, but I don't know that any should win.
 
 1. `wild 195`, `board 6 16 -35`, `board 13 12 45`
    - Right: at tick 56 the frozen orange is sliding up to the crest at column 11, row 15, at (-1210, 1460), with 6 mm to go. No board is there, so it should fly on over the crest to the left.
