@@ -66,7 +66,7 @@ They're a fixed table, src/wild.txt, that's built into the program. tools/find_w
     tmp/find_wild 137 137
 
 ## What's proved
-These hold for every fall, with any boards. A tick is a twentieth of a second. A hit is any touch of a board or the ground, and its speed is the part that goes straight into the surface, or head on into a tip.
+These hold for every fall, with any boards. A tick is a twentieth of a second. In a hit, the orange is stopped or turned just short of a board or the ground. The hit's speed is the part of the orange's that goes straight into the surface, or head on into a tip.
 
 - **It never skips through anything.** The orange's path, from the picnic to its landing place, never touches or crosses a board or the ground, at any speed or angle. The positions recorded for each tick lie along that path, in order. A board is centered where you set it, but its length and angle are only tested.
 - **The same boards give the same fall,** in whatever order they're set. Two boards that lie in the same place are the same board. A fall is traced in whole numbers, with no clock and no randomness.
