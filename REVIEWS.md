@@ -29,3 +29,29 @@ README.md and NOTES.md tell of both of these, so they aren't counted as bugs.
 
 - **Some boards at the new angles are refused.** The ticket asks for every multiple of 5 on the wild mountains, but `wild 117`, `board 5 17 -25` gets "That board would win alone, and this mountain takes more than one." It gets the same as a second board, so it also shuts out 575 two-board wins in which the orange hits the other board. This is the open question in NOTES.md.
 - **A creeping orange runs out of time on its way to the child.** After `wild 265`, `board 5 18 -10`, `board 49 3 30` and `drop`, it slides at a steady 14 cm/s for over 110 seconds, and loses 2.4 m short of the reach. I saw time run out on no other mountain.
+
+## 2027-01-08, again, at aef1a23
+
+### What was tried
+- 12,240 drops on all 306 mountains, through the built program. Each tick, condition and bruise was compared with a separate model in floating point, and the picture and the report with `ticks`.
+- 12 long games, of 37,242 commands in all, that win every mountain in a random order. A model checked the boards, last drop and best drop that each mountain keeps, `next`, `mountains`, and where each win points.
+- A terminal, a pipe that's fed half a line at a time, input that's closed or a folder, a full disk, a byte order mark, the extremes of 64 bits, and a line of 1 GB.
+- tools/find_wild, which still prints all 300 lines of src/wild.txt.
+- By a caller that isn't committed: all 24.6 million pairs of boards at multiples of 15 degrees that the orange meets in turn, and over 20 million random layouts near its way, many with nearly parallel boards. It looked for hits far from a surface or on its wrong side, wedges where there's no crack, and stops in midair or on a slope.
+- Two million random layouts in a copy that waits 30 seconds before it calls an orange stopped. Waiting turned no loss into a win.
+
+### No new bug, but the known one reaches further
+**An orange can bounce off nothing at multiples of 15 degrees too, and on one of the six.** The last review left that open. Five of the pairs show it, and these two are the plainest. Enter them as above. All five drops lose, and I don't know that any should win.
+
+1. `mountain 4`, `board 7 15 45`, `board 15 12 75`
+   - Right: at tick 137 the frozen orange is sliding downhill at (1304, -516), 3 mm from the corner at column 14, row 12. The ground just falls away a little more steeply there, and board 2 is over a meter off. It should go on down to the right.
+   - Seen: at tick 138 it's going back uphill, at (-922, 461).
+2. `wild 108`, `board 5 19 -15`, `board 33 7 -75`
+   - Right: at tick 208 it's sliding downhill at (-977, -483), to the corner at column 23, row 8, where the ground gets steeper. No board is near, so it should go on down to the left.
+   - Seen: at tick 209 it's going up and to the right, at (549, 549).
+
+The others are `wild 207`, `board 19 14 30`, `board 17 12 -15` at tick 246; `wild 198`, `board 5 19 -30`, `board 27 15 45` at tick 113; and `wild 282`, `board 13 14 75`, `board 11 12 -60` at tick 179.
+
+### For the owner to decide
+- **May a fix for that bug change these old falls?** The program from before steps of 5 prints the same bytes for all five. So putting them right breaks the ticket's "Every layout that I can set today gives the same fall as before", which is rule 12 in NOTES.md.
+- **A wedged orange can stay in a crack that opens downhill.** After `mountain 4`, `board 42 8 -5`, `board 38 8 5` and `drop`, a warm orange lies still on a 5 degree slope, with nothing in its way downhill. About 20 of the random layouts did that. NOTES.md says only that it may roll on, so this isn't counted as a bug.
