@@ -331,12 +331,16 @@ test "a board that would win wild 117 alone gets a reason, and changes nothing" 
   expect game.answer("board 5 17 -25") == reason
   expect game.answer("look") == view
   expect game.answer("ticks") == ["Type drop first."]
+
+  _ = game.answer("clear")
+  expect last_line(edit game, "board 30 15 0") == "  1: column 30, row 15, angle 0"
+  expect game.answer("board 5 17 -25") == reason
 }
 
 // The answers to drop and to ticks, in a new game.
-fn dropped(mountain_number: Int, boards: [Str]) -> (List<Text>, List<Text>) {
+fn dropped(mountain_line: Str, boards: [Str]) -> (List<Text>, List<Text>) {
   var game = Game.new()
-  _ = game.answer("mountain {mountain_number}")
+  _ = game.answer(mountain_line)
   for place in boards { _ = game.answer("board {place}") }
   answer = game.answer("drop")
   (answer, game.answer("ticks"))
@@ -348,21 +352,21 @@ fn last_tick(ticks: [Text]) -> List<Int> {
 }
 
 test "the child catches an orange that flies in and out of reach within one tick" {
-  (answer, ticks) = dropped(2, ["31 13 15"])
+  (answer, ticks) = dropped("mountain 2", ["31 13 15"])
   expect answer.has("Bruises: 0. Condition: warm. Landing place: column 49, row 2, in the desert.")
   expect answer.has("The child catches a perfect orange. You win!")
   expect last_tick(ticks) == [132, 495_805, 40_240]
 }
 
 test "an orange that's caught in passing doesn't go on to hit the ground" {
-  (answer, ticks) = dropped(2, ["30 13 -75"])
+  (answer, ticks) = dropped("mountain 2", ["30 13 -75"])
   expect answer.has("Bruises: 1. Condition: warm. Landing place: column 49, row 2, in the desert.")
   expect is_win(answer) and not answer.any(line => line.contains("11.70 s"))
   expect last_tick(ticks)[0] == 231
 }
 
 test "an orange that stops 7 cm short of the reach loses" {
-  (answer, _) = dropped(2, ["37 11 60"])
+  (answer, _) = dropped("mountain 2", ["37 11 60"])
   expect answer.last_items(2) == [
     "Bruises: 3. Condition: warm. Landing place: column 45, row 1, in the desert.",
     "The orange has stopped. The child is still waiting.",
@@ -370,7 +374,7 @@ test "an orange that stops 7 cm short of the reach loses" {
 }
 
 test "an orange that's stopped dead from 16 m/s gets two bruises" {
-  (answer, _) = dropped(2, ["67 5 -15"])
+  (answer, _) = dropped("mountain 2", ["67 5 -15"])
   expect answer.count(line => line.contains("wedged")) == 1
   expect answer.last_items(4) == [
     "  6.30 s  column 67, row 5   hits board 1 at 0 m/s",
@@ -381,7 +385,7 @@ test "an orange that's stopped dead from 16 m/s gets two bruises" {
 }
 
 test "a dead stop that leaves the fourth bruise squashes the orange there and then" {
-  (answer, ticks) = dropped(2, ["57 7 -45", "67 5 -15"])
+  (answer, ticks) = dropped("mountain 2", ["57 7 -45", "67 5 -15"])
   expect answer.last_items(3) == [
     "  6.60 s  column 67, row 5   is wedged at 10 m/s: 1 bruise",
     "Bruises: 4. Condition: warm. Landing place: column 67, row 5, in the desert.",
@@ -392,7 +396,7 @@ test "a dead stop that leaves the fourth bruise squashes the orange there and th
 }
 
 test "a dead stop's bruise is added to a hit's" {
-  (answer, _) = dropped(5, ["31 9 -45"])
+  (answer, _) = dropped("mountain 5", ["31 9 -45"])
   expect answer.last_items(3) == [
     "  3.75 s  column 29, row 10  is wedged at 10 m/s: 1 bruise",
     "Bruises: 2. Condition: warm. Landing place: column 29, row 10, in the desert.",
@@ -401,12 +405,24 @@ test "a dead stop's bruise is added to a hit's" {
 }
 
 test "a dead stop from 1 m/s is told, though it leaves no bruise" {
-  (answer, _) = dropped(4, ["32 9 -45"])
+  (answer, _) = dropped("mountain 4", ["32 9 -45"])
   expect answer.last_items(3) == [
     "  4.15 s  column 33, row 9   is wedged at 1 m/s",
     "Bruises: 0. Condition: warm. Landing place: column 33, row 9, in the desert.",
     "The orange has stopped. The child is still waiting.",
   ]
+}
+
+test "an orange that's still creeping toward the child after two minutes is lost" {
+  (answer, ticks) = dropped("wild 265", ["5 18 -10", "49 3 30"])
+  expect answer.has("The orange is still going after two minutes, and the child goes home.")
+  expect last_tick(ticks) == [2400, 621_042, 23_617]
+}
+
+test "a wedged orange may stay in a crack that opens downhill" {
+  (answer, ticks) = dropped("mountain 4", ["42 8 -5", "38 8 5"])
+  expect answer.has("The orange has stopped. The child is still waiting.")
+  expect last_tick(ticks) == [154, 404_999, 171_750]
 }
 
 type Number = Int where 0 <= it <= 7

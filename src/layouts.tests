@@ -238,6 +238,21 @@ test "boards at multiples of 15 degrees give the falls that they always have" {
     == "400a9ca744532c5aeee85373168097f91a0dc2ab0467cd4c489efef3534808ca"
 }
 
+// The same goes for this hash.
+test "every mountain gives the falls that it always has, with no boards and with the hinted ones" {
+  var falls = ""
+  for puzzle in puzzles {
+    land = puzzle.mountain
+    for boards in [List<Board>(), puzzle.solution] {
+      traced = fall.trace(land, boards)
+      falls.add((report.story(land, boards, traced) + report.ticks(traced)).join("\n"))
+    }
+  }
+
+  expect codec.hex(sha256.sha256(falls))
+    == "2f12207d4ee2c7f8df78e6f51997ac42d553a3dc02edad5f72b5c227c1edc1fd"
+}
+
 // Few falls cut a corner of the reach where the child really stands, so this tries every column.
 test "wherever the child stands, the first move that touches the reach ends the fall" (
   which: Which,
