@@ -425,6 +425,78 @@ test "a wedged orange may stay in a crack that opens downhill" {
   expect last_tick(ticks) == [154, 404_999, 171_750]
 }
 
+// A tick's number, x, y, x speed and y speed.
+fn tick(ticks: [Text], number: Int) -> List<Int> {
+  ticks[2 + number].words().filter_map(word => word.to_int())
+}
+
+fn expect_speed_of_about(ticks: [Text], number: Int, across: Int, up: Int) {
+  [_, _, _, x_speed, y_speed] = tick(ticks, number) else panic("a tick has five numbers")
+  expect (x_speed - across).abs() <= 50 and (y_speed - up).abs() <= 50
+}
+
+test "an orange slides on where the ground gets a little steeper" {
+  (_, ticks) = dropped("mountain 4", ["7 15 45", "15 12 75"])
+  expect tick(ticks, 137) == [137, 139_968, 240_019, 1304, -516]
+  after = tick(ticks, 138)
+  expect after[1] > 140_000 and after[3] >= 1300 and after[4] < 0
+}
+
+test "an orange flies on over an open crest" {
+  (_, ticks) = dropped("wild 195", ["6 16 -35", "13 12 45"])
+  expect tick(ticks, 56) == [56, 110_040, 299_960, -1210, 1460]
+  after = tick(ticks, 57)
+  expect after[1] < 110_000 and after[3] <= -1000 and after[4] >= 1150
+  expect last_tick(ticks)[1] < 110_000
+}
+
+test "an orange that grazes the top of a slope goes on to the level ground beyond" {
+  (_, ticks) = dropped("wild 286", ["7 18 75", "9 13 25"])
+  expect tick(ticks, 76) == [76, 100_587, 319_120, -1160, 1989]
+  expect_speed_of_about(ticks, 77, -900, 1810)
+  end = last_tick(ticks)
+  expect end[1] < 100_000 and (end[2] - 320_000).abs() <= 10
+}
+
+test "a warm orange keeps its roll where the ground falls away" {
+  (_, ticks) = dropped("wild 207", ["7 17 -20", "4 20 -50", "25 12 85"])
+  expect tick(ticks, 129) == [129, 210_065, 240_032, -2644, -1052]
+  expect_speed_of_about(ticks, 130, -2720, -1080)
+}
+
+test "a frozen orange bounces up off the face of a peak" {
+  (_, ticks) = dropped("wild 113", ["8 15 65", "13 12 65"])
+  expect tick(ticks, 57) == [57, 112_546, 280_316, -3810, -223]
+  expect_speed_of_about(ticks, 58, 2280, 1760)
+}
+
+test "a slow orange rolls on over a corner to the level ground beyond" {
+  (_, ticks) = dropped("wild 198", ["5 19 -30", "27 15 45"])
+  expect tick(ticks, 112) == [112, 260_671, 300_074, -753, 167]
+  after = tick(ticks, 113)
+  expect after[1] < 260_000 and after[3] <= -500
+  end = last_tick(ticks)
+  expect end[1] < 260_000 and (end[2] - 300_000).abs() <= 10
+}
+
+test "an orange goes on downhill to the left on wild 108" {
+  (_, ticks) = dropped("wild 108", ["5 19 -15", "33 7 -75"])
+  expect tick(ticks, 208) == [208, 230_024, 160_018, -977, -483]
+  expect_speed_of_about(ticks, 209, -1040, -515)
+}
+
+test "an orange goes on downhill to the left on wild 207" {
+  (_, ticks) = dropped("wild 207", ["19 14 30", "17 12 -15"])
+  expect tick(ticks, 245) == [245, 210_009, 240_011, -298, -113]
+  expect_speed_of_about(ticks, 246, -375, -145)
+}
+
+test "an orange goes on downhill to the left on wild 282" {
+  (_, ticks) = dropped("wild 282", ["13 14 75", "11 12 -60"])
+  expect tick(ticks, 178) == [178, 310_075, 180_085, -1814, -1806]
+  expect_speed_of_about(ticks, 179, -1935, -1925)
+}
+
 type Number = Int where 0 <= it <= 7
 type WildNumber = Int where 0 <= it <= 301
 type Word = drop | ticks | look | ground | hint | mountains | next | clear | help
