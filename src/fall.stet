@@ -215,7 +215,7 @@ type Orange {
 fn Orange.new(mountain: Mountain, boards: [Board]) -> Orange {
   start = mountain.start()
   Orange {
-    trail: Trail.new(boards.map(plank => plank.line()) + mountain.slopes(), start),
+    trail: Trail.new(boards.map(plank => plank.line()), mountain.slopes(), start),
     velocity: slip,
     peel: Peel { condition: mountain.zone_at(start.x).condition },
     rest: Rest { spot: start },
@@ -253,9 +253,11 @@ fn Orange.ending(self, mountain: Mountain) -> Ending? {
 }
 
 fn Orange.pass_tick(edit self, mountain: Mountain, boards: [Board]) {
+  proved require @trail.board_count == boards.size
   claim @tick == old @tick + 1 and follows_zone((old self).snapshot(), @snapshot(), mountain)
   claim (old @hits).is_prefix_of(@hits) and is_tick((old self).snapshot(), @snapshot(), @hits)
-  claim @trail.walls == old @trail.walls and (old @trail.path).is_prefix_of(@trail.path)
+  claim @trail.walls == old @trail.walls and @trail.board_count == boards.size
+  claim (old @trail.path).is_prefix_of(@trail.path)
   claim every touch in @hits {
     (old @hits).has(touch) or is_among(touch, @trail.walls, boards)
   }
@@ -289,10 +291,12 @@ fn Orange.pass_tick(edit self, mountain: Mountain, boards: [Board]) {
 
 // Applies one tick's gravity, and moves the orange for that tick, bouncing off whatever it hits.
 fn Orange.fly(edit self, mountain: Mountain, boards: [Board]) {
+  proved require @trail.board_count == boards.size
   claim @tick == old @tick and @peel == old @peel
   claim @rest == old @rest and @rest_in_condition == old @rest_in_condition
   claim (old @hits).is_prefix_of(@hits) and is_tick((old self).snapshot(), @snapshot(), @hits)
-  claim @trail.walls == old @trail.walls and (old @trail.path).is_prefix_of(@trail.path)
+  claim @trail.walls == old @trail.walls and @trail.board_count == boards.size
+  claim (old @trail.path).is_prefix_of(@trail.path)
   claim every touch in @hits {
     (old @hits).has(touch) or is_among(touch, @trail.walls, boards)
   }
@@ -353,6 +357,8 @@ fn Orange.stop_dead(edit self, mountain: Mountain) {
 }
 
 fn Orange.bounce_off(edit self, wall: Segment, plank: Board?) {
+  proved require if plank is none { exact_side(wall, @trail.position()) > 0 }
+
   touch = Hit.new(@snapshot(), wall, plank)
   @hits.push(touch)
   @bruises += touch.bruises

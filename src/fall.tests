@@ -1,3 +1,5 @@
+import ./condition { Condition }
+import ./puzzles { puzzles }
 import ./samples { cliff, corner, hillside }
 
 fn plank(column: Int, row: Int, angle: Int) -> Board { Board { column, row, angle } }
@@ -131,11 +133,11 @@ test "a long fall bruises the orange in every condition" {
 
 // One tick of a frozen orange that rattles at 30 m/s along a slot 1 cm high, starting from x.
 fn rattled(land: Mountain, x: Int) -> Orange {
-  walls =
-    [30_000, 30_100].map(y => Segment { from: Vector { x: 0, y }, to: Vector { x: 80 * meter, y } })
+  floor = Segment { from: Vector { x: 0, y: 30_000 }, to: Vector { x: 80 * meter, y: 30_000 } }
+  roof = Segment { from: Vector { x: 80 * meter, y: 30_100 }, to: Vector { x: 0, y: 30_100 } }
   var orange = Orange {
     ..Orange.new(land, []),
-    trail: Trail.new(walls, Vector { x, y: 30_050 }),
+    trail: Trail.new([], [floor, roof], Vector { x, y: 30_050 }),
     velocity: Vector { x: 15_000, y: 6000 },
   }
 
@@ -155,4 +157,100 @@ test "a dead stop adds nothing if the eighth hit is in reach, or out of the pict
   there = rattled(land, edge - distance)
   expect (there.hits.size, there.wedges.size, there.bruises) == (8, 0, 0)
   expect there.ending(land) == ending and there.velocity == Vector { x: 0, y: 0 }
+}
+
+type Which = Int where 0 <= it < 306
+type Speed = Int where -6000 <= it <= 6000
+type Percent = Int where 1 <= it <= 100
+
+// Whole falls seldom meet a corner, so this throws the orange at each one, and a few units to every
+// side of it. It would get there `when` percent of the way through the tick.
+test "at a corner, the ground only bounces the orange as a slope that it really meets would" (
+  which: Which,
+  state: Condition,
+  across: Speed,
+  up: Speed,
+  when: Percent,
+) {
+  land = puzzles[which].mountain
+  slopes = land.slopes()
+  for i in 1..slopes.size {
+    velocities =
+      [Vector { x: across, y: up }] + skimming(slopes[i - 1], across) + skimming(slopes[i], across)
+    for velocity in velocities {
+      for x in -2..=2 {
+        for y in -2..=2 {
+          start = slopes[i].from.plus(Vector { x, y }).minus(velocity.scaled(when, 100))
+          if start.y <= land.height_at(start.x) or start.y <= land.height_at(start.x - 1) {
+            continue
+          }
+
+          expect_a_true_bounce(land, state, start, velocity)
+        }
+      }
+    }
+  }
+}
+
+// Velocities of about this speed that are exactly along the slope, or nearly.
+fn skimming(slope: Segment, speed: Int) -> List<Vector> {
+  span = slope.to.minus(slope.from)
+  unit = span.scaled(1, span.x.gcd(span.y))
+  along = unit.scaled(speed / unit.length(), 1)
+  [-250, -5, 0, 5].map(y => along.plus(Vector { x: 0, y }))
+}
+
+// `velocity` includes the tick's gravity.
+fn expect_a_true_bounce(land: Mountain, state: Condition, start: Vector, velocity: Vector) {
+  var orange = Orange {
+    ..Orange.new(land, []),
+    trail: Trail.new([], land.slopes(), start),
+    velocity: velocity.plus(Vector { x: 0, y: 250 }),
+    peel: Peel { condition: state },
+  }
+
+  orange.fly(land, [])
+  met = first_slopes_met(land, start, velocity)
+  expect orange.hits.is_empty() == met.is_empty()
+  touch = orange.hits.first() else return
+  expect met.any(slope => slope == touch.wall or fits_as_well(touch.wall, slope, start, velocity))
+
+  // It bounces just as it would from well out in the air, over the middle of that slope.
+  span = touch.wall.to.minus(touch.wall.from)
+  position = touch.wall.from.plus(span.scaled(1, 2)).plus(Vector { x: -span.y, y: span.x })
+  usual = Hit.new(Snapshot { tick: 0, position, velocity, condition: state }, touch.wall, none)
+  expect (touch.speed, touch.bruises, touch.after) == (usual.speed, usual.bruises, usual.after)
+
+  // Only a slope that rises out from that one, as in a hollow, can bounce it again.
+  if orange.hits.get(1) is some(next) {
+    expect max(touch.wall.side(next.wall.from), touch.wall.side(next.wall.to)) > 0
+  }
+}
+
+// The step is going into the other slope too, and comes within a unit of the corner between them.
+fn fits_as_well(other: Segment, slope: Segment, start: Vector, step: Vector) -> Bool {
+  if other.to != slope.from and other.from != slope.to { return false }
+  tip = if other.to == slope.from { other.to } else { other.from }
+  miss = Segment { from: start, to: start.plus(step) }.side(tip)
+  other.side(start) > 0 and other.side(start.plus(step)) <= 0 and miss * miss < step.dot(step)
+}
+
+// The slopes that the step is going into, at the first point where it's on the ground. There can be
+// two at a corner. Works in floats, and shares nothing with the code that it checks.
+fn first_slopes_met(land: Mountain, start: Vector, step: Vector) -> List<Segment> {
+  var first = 1.0, met = List<Segment>()
+  (dx, dy) = (F64(step.x), F64(step.y))
+  for slope in land.slopes() {
+    (ex, ey) = (F64(slope.to.x - slope.from.x), F64(slope.to.y - slope.from.y))
+    (gx, gy) = (F64(slope.from.x - start.x), F64(slope.from.y - start.y))
+    closing = dx * ey - dy * ex
+    if closing <= 0.0 { continue }
+    (time, place) = ((gx * ey - gy * ex) / closing, (gx * dy - gy * dx) / closing)
+    if not (0.0 <= time <= first and 0.0 <= place <= 1.0) { continue }
+    if time < first { met.clear() }
+    first = time
+    met.push(slope)
+  }
+
+  met
 }

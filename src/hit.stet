@@ -4,7 +4,9 @@ part proofs/hit
 
 import ./board { Board }
 import ./condition { Condition, Split }
-import ./geometry { Segment, Vector, is_nearest, is_part_of_step, keeps_its_side, meter }
+import ./geometry {
+  Segment, Vector, exact_side, is_nearest, is_part_of_step, keeps_its_side, meter,
+}
 import ./snapshot { Snapshot }
 
 // The least speed at which a moving orange leaves a surface, so that rounding can't turn it back
@@ -26,6 +28,9 @@ pub type Hit {
   claim leaves_the_wall(@after, facing(@wall, @before))
   claim suits_its_condition(@before, @speed, @after, facing(@wall, @before))
   claim gains_no_speed(@before.velocity, @after)
+
+  // The ground is only hit from its open-air side, which is its left, and never end on.
+  claim if @board is none { exact_side(@wall, @before.position) > 0 }
 
 // These are 15, 12 and 8 meters a second.
 pub spec fn bruising_speed(state: Condition) -> Int {
@@ -113,6 +118,7 @@ pub spec fn squared(x: Int, y: Int) -> Int { x * x + y * y }
 
 pub fn Hit.new(before: Snapshot, wall: Segment, plank: Board?) -> Hit {
   require wall.to.minus(wall.from).length() >= meter
+  proved require if plank is none { exact_side(wall, before.position) > 0 }
   claim result.before == before and result.wall == wall and result.board == plank
 
   (outward, along) = axes(wall, before.position, before.velocity)

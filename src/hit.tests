@@ -1,10 +1,12 @@
 fn vector(x: Int, y: Int) -> Vector { Vector { x, y } }
 
+// The wall counts as a board, since only a board can be hit from either side, or on a tip.
 fn hit_by(state: Condition, position: Vector, velocity: Vector, wall: Segment) -> Hit {
-  Hit.new(Snapshot { tick: 1, position, velocity, condition: state }, wall, none)
+  before = Snapshot { tick: 1, position, velocity, condition: state }
+  Hit.new(before, wall, Board { column: 0, row: 0, angle: 0 })
 }
 
-// Either way round, since a wall has no front or back.
+// Either way round, since a board has no front or back.
 fn each_way(from: Vector, to: Vector) -> Segment {
   each(Segment { from, to }, Segment { from: to, to: from })
 }

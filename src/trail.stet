@@ -5,7 +5,13 @@ import ./geometry { Segment, Vector, exact_side, is_part_of_step, keeps_its_side
 // Parts of a move, or of a tick, are counted in these.
 pub const whole = 10_000
 
-pub type Trail { pub readonly walls: List<Segment>, pub readonly path: List<Vector> }
+// The walls are the boards, and then the slopes of the ground. A slope has the open air to its
+// left.
+pub type Trail {
+  pub readonly walls: List<Segment>,
+  pub readonly board_count: Size,
+  pub readonly path: List<Vector>,
+}
   claim @path.size > 0
   claim every wall in @walls { stays_clear(@path, wall) }
 
@@ -19,11 +25,19 @@ spec fn reaches(wall: Segment, from: Vector, step: Vector) -> Bool {
   exact_side(wall, from) == 0 or not keeps_its_side(wall, from, step)
 }
 
+// The move starts and stops on the slope's open-air side, and would have gone on to a point of the
+// slope itself. The stop is rounded, so it may be a little off the move's line.
+spec fn runs_into(slope: Segment, move: Segment, stop: Vector) -> Bool {
+  exact_side(slope, move.from) > 0
+    and exact_side(slope, stop) > 0
+    and not (never_meet(move, slope) and never_meet(Segment { from: stop, to: move.to }, slope))
+}
+
 // Which wall stopped a move, and what part of the move came before it.
 pub data Contact { wall: Size, part: Int }
 
-pub fn Trail.new(take walls: List<Segment>, start: Vector) -> Trail {
-  Trail { walls, path: [start] }
+pub fn Trail.new(boards: [Segment], slopes: [Segment], start: Vector) -> Trail {
+  Trail { walls: boards + slopes, board_count: boards.size, path: [start] }
 }
 
 pub fn Trail.position(self) -> Vector { @path[@path.size - 1] }
@@ -35,8 +49,8 @@ pub fn Trail.last_move(self) -> Segment {
 
 // Moves by `step`, or else to just short of the first wall in the way.
 pub fn Trail.advance(edit self, step: Vector) -> Contact? {
-  claim @walls == old @walls and (old @path).is_prefix_of(@path)
-  claim @path.size <= old @path.size + 1
+  claim @walls == old @walls and @board_count == old @board_count
+  claim (old @path).is_prefix_of(@path) and @path.size <= old @path.size + 1
   claim if result is none { @path == old @path + [(old self).position().plus(step)] }
   claim is_part_of_step((old self).position(), @position(), step)
   claim if result is some(contact) { 0 <= contact.part <= whole }
@@ -44,6 +58,12 @@ pub fn Trail.advance(edit self, step: Vector) -> Contact? {
   // A wall can't stop a move that stays to one side of it.
   claim if result is some(contact) {
     contact.wall < @walls.size and reaches(@walls[contact.wall], (old self).position(), step)
+  }
+
+  // The ground only stops a move that runs into it from the open air.
+  claim if result is some(contact) and contact.wall >= @board_count {
+    start = (old self).position()
+    runs_into(@walls[contact.wall], Segment { from: start, to: start.plus(step) }, @position())
   }
 
   from = @position()
