@@ -227,12 +227,16 @@ fn expect_a_true_bounce(land: Mountain, state: Condition, start: Vector, velocit
   }
 }
 
-// The step is going into the other slope too, and comes within a unit of the corner between them.
+// The step is going into the other slope too, and meets this one at the corner between them, to the
+// nearest unit.
 fn fits_as_well(other: Segment, slope: Segment, start: Vector, step: Vector) -> Bool {
   if other.to != slope.from and other.from != slope.to { return false }
   tip = if other.to == slope.from { other.to } else { other.from }
-  miss = Segment { from: start, to: start.plus(step) }.side(tip)
-  other.side(start) > 0 and other.side(start.plus(step)) <= 0 and miss * miss < step.dot(step)
+  closing = slope.side(start) - slope.side(start.plus(step))
+  miss = start.minus(tip).scaled(closing, 1).plus(step.scaled(slope.side(start), 1))
+  other.side(start) > 0
+    and other.side(start.plus(step)) <= 0
+    and 2 * max(miss.x.abs(), miss.y.abs()) <= closing
 }
 
 // The slopes that the step is going into, at the first point where it's on the ground. There can be

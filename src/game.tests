@@ -479,6 +479,11 @@ test "a slow orange rolls on over a corner to the level ground beyond" {
   expect end[1] < 260_000 and (end[2] - 300_000).abs() <= 10
 }
 
+test "an orange that clears a crest by a hair lands on the level ground beyond" {
+  (_, ticks) = dropped("wild 244", ["39 6 -60", "8 15 50", "28 11 80"])
+  expect_speed_of_about(ticks, 92, -2850, 0)
+}
+
 test "an orange goes on downhill to the left on wild 108" {
   (_, ticks) = dropped("wild 108", ["5 19 -15", "33 7 -75"])
   expect tick(ticks, 208) == [208, 230_024, 160_018, -977, -483]

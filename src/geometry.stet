@@ -84,8 +84,10 @@ pub spec fn keeps_its_side(line: Segment, from: Vector, step: Vector) -> Bool {
 // samples, so no move is long enough to jump over a board.
 pub fn Segment.touches(self, other: Segment) -> Bool {
   claim if not result { never_meet(self, other) }
+  claim if result and exact_side(other, @from) > 0 { meet(self, other) }
 
   proof apart_never_meet(self, other)
+  proof crossing_meets(self, other)
   is_apart = boxes_are_apart(self, other) or @has_on_one_side(other) or other.has_on_one_side(self)
   not is_apart
 }
@@ -121,4 +123,11 @@ spec fn meet_at(a: Segment, b: Segment, i: Int, j: Int, n: Int) -> Bool {
 
 pub spec fn never_meet(a: Segment, b: Segment) -> Bool {
   every i: Int, j: Int, n: Int { not meet_at(a, b, i, j, n) }
+}
+
+spec data Meeting { i: Int, j: Int, n: Int }
+
+pub spec fn meet(a: Segment, b: Segment) -> Bool {
+  opaque
+  any at: Meeting { meet_at(a, b, at.i, at.j, at.n) }
 }

@@ -201,6 +201,21 @@ test "an orange that skims a corner of the ground turns back a few millimeters s
   expect hits.all(touch => distance_to(touch.wall, touch.before.position) < 27.0)
 }
 
+// A long random search found these, at corners other than the ones in game.tests.
+test "an orange that meets the very top of a corner has a believable fall" {
+  (number, boards) = each(
+    (219, [plank(32, 8, 60), plank(19, 11, -50), plank(17, 9, 45)]),
+    (227, [plank(10, 13, -75), plank(8, 17, -15), plank(17, 12, 35)]),
+    (243, [plank(6, 19, -35), plank(17, 13, 50), plank(18, 14, 80)]),
+    (244, [plank(39, 6, -60), plank(8, 15, 50), plank(28, 11, 80)]),
+    (249, [plank(25, 13, 30), plank(8, 17, 0), plank(7, 19, 20)]),
+    (275, [plank(7, 16, -50), plank(27, 11, -50), plank(18, 16, 40)]),
+    (296, [plank(5, 17, -25), plank(33, 13, -60), plank(21, 14, 80)]),
+  )
+
+  expect_believable(wild_puzzles[number - 1].mountain, boards)
+}
+
 test "a frozen orange that creeps down a gentle slope is lost after two minutes" {
   boards = each(
     [plank(2, 18, -45), plank(3, 20, -15), plank(49, 3, 30)],
@@ -352,6 +367,7 @@ fn expect_believable(land: Mountain, boards: [Board]) {
   walls = boards.map(piece => piece.line()) + land.slopes()
   expect_speeds_to_cover_the_distance(traced, walls)
   for touch in traced.hits {
+    if touch.board is none { expect touch.wall.side(touch.before.position) > 0 }
     gap = distance_to(touch.wall, touch.before.position)
     expect gap <= 10.0 or gap <= F64(touch.speed) * time_lost(touch, walls)
   }

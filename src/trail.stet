@@ -1,6 +1,6 @@
 // The orange's path among walls, which are the boards and the ground. Only this module can extend a
 // path, so its claim covers every move that the orange makes.
-import ./geometry { Segment, Vector, exact_side, is_part_of_step, keeps_its_side, never_meet }
+import ./geometry { Segment, Vector, exact_side, is_part_of_step, keeps_its_side, meet, never_meet }
 
 // Parts of a move, or of a tick, are counted in these.
 pub const whole = 10_000
@@ -30,7 +30,7 @@ spec fn reaches(wall: Segment, from: Vector, step: Vector) -> Bool {
 spec fn runs_into(slope: Segment, move: Segment, stop: Vector) -> Bool {
   exact_side(slope, move.from) > 0
     and exact_side(slope, stop) > 0
-    and not (never_meet(move, slope) and never_meet(Segment { from: stop, to: move.to }, slope))
+    and (meet(move, slope) or meet(Segment { from: stop, to: move.to }, slope))
 }
 
 // Which wall stopped a move, and what part of the move came before it.
@@ -68,19 +68,20 @@ pub fn Trail.advance(edit self, step: Vector) -> Contact? {
 
   from = @position()
   move = Segment { from, to: from.plus(step) }
-  contact = first_contact(@walls, move) else {
+  contact = @first_contact(move) else {
     @path.push(move.to)
     return none
   }
 
   // The stopping point is rounded, which can put it on or past a wall, so back off until it's
-  // clear.
+  // clear, and has a wall to hit from there.
   var margin = 1
   while margin < contact.part {
     stop = from.plus(step.scaled(contact.part - margin, whole))
-    if first_contact(@walls, Segment { from, to: stop }) is none {
+    is_clear = @first_contact(Segment { from, to: stop }) is none
+    if is_clear and @wall_hit_at(stop, move, contact.wall) is some(wall) {
       @path.push(stop)
-      break
+      return Contact { wall, part: contact.part }
     }
 
     margin *= 2
@@ -89,26 +90,61 @@ pub fn Trail.advance(edit self, step: Vector) -> Contact? {
   contact
 }
 
-// If two walls tie, the earlier one in the list is hit.
-fn first_contact(walls: [Segment], move: Segment) -> Contact? {
+// A board can be hit from anywhere, but a slope only from its open-air side.
+fn Trail.can_be_hit(self, wall: Size, from: Vector) -> Bool {
+  wall < @board_count or @walls[wall].side(from) > 0
+}
+
+// The move meets the wall `met`. Beside a corner, rounding can put its stop in line with that slope
+// or behind it, and so over the next slope. At the corner itself, that one fits too. Anywhere else
+// the move has cleared it, and has to stop sooner.
+fn Trail.wall_hit_at(self, stop: Vector, move: Segment, met: Size) -> Size? {
+  if @can_be_hit(met, stop) { return met }
+  if not meets_at_an_end(@walls[met], move) { return none }
+
+  next = (try @first_contact(Segment { from: stop, to: move.to })).wall
+  if next >= @board_count and @can_be_hit(next, move.from) { next } else { none }
+}
+
+// Takes a move that crosses the slope from its open-air side, and judges to the nearest unit.
+fn meets_at_an_end(slope: Segment, move: Segment) -> Bool {
+  before = slope.side(move.from)
+  point = move.from.plus(move.to.minus(move.from).scaled(before, before - slope.side(move.to)))
+  point == slope.from or point == slope.to
+}
+
+// A move that clips a corner goes in by one slope and out by the other, which it doesn't hit. If
+// two walls that can be hit tie, the earlier one in the list is.
+fn Trail.first_contact(self, move: Segment) -> Contact? {
   claim if result is none {
-    every wall in walls { never_meet(move, wall) }
+    every wall in @walls { never_meet(move, wall) }
   }
 
   claim if result is some(contact) { 0 <= contact.part <= whole }
   claim if result is some(contact) {
-    contact.wall < walls.size and move.touches(walls[contact.wall])
+    contact.wall < @walls.size and move.touches(@walls[contact.wall])
   }
 
-  var first: Contact? = none
-  for index, wall in walls {
+  claim if result is some(contact) and contact.wall >= @board_count {
+    runs_into(@walls[contact.wall], move, move.from)
+  }
+
+  var first: Contact? = none, is_clear = true
+  for index, wall in @walls {
+    invariant if first is some(contact) and contact.wall >= @board_count {
+      contact.wall < @walls.size and runs_into(@walls[contact.wall], move, move.from)
+    }
+
     if not move.touches(wall) { continue }
+    is_clear = false
+    if not @can_be_hit(index, move.from) { continue }
     part = part_before(wall, move)
     if first is some(earlier) and earlier.part <= part { continue }
     first = Contact { wall: index, part }
   }
 
-  first
+  if is_clear { return none }
+  first else panic("a move from the open air can't come out of the ground without going in")
 }
 
 // How much of a move comes before a wall that it touches.

@@ -41,3 +41,38 @@ test "the orange never gets out of a closed triangle" (steps: List<(i32, i32)>) 
     expect here.y > -1000 and here.y + 2 * here.x.abs() < 1000
   }
 }
+
+// Two slopes that meet at the origin.
+fn ground(left: Vector, right: Vector, start: Vector) -> Trail {
+  slopes = [Segment { from: left, to: at(0, 0) }, Segment { from: at(0, 0), to: right }]
+  Trail.new([], slopes, start)
+}
+
+test "a move that clips a peak hits the slope that it goes in by, and one over it flies on" {
+  (side, wall) = each((-1, 0), (1, 1))
+  var clips = ground(at(-1000, -1000), at(1000, -1000), at(side * 100, 0))
+  expect clips.advance(at(-side * 200, 0)) == Contact { wall, part: 5000 }
+  expect clips.position() == at(side, 0)
+
+  var clears = ground(at(-1000, -1000), at(1000, -1000), at(side * 100, 1))
+  expect clears.advance(at(-side * 200, 0)) is none
+}
+
+test "a move that just clears a corner stops on the open-air side of the slope that it meets" {
+  var trail = ground(at(-1000, 0), at(0, -1000), at(100, 1))
+  expect trail.advance(at(-1100, -10))?.wall == 0
+  expect trail.position().y > 0
+}
+
+test "a move that meets the corner itself, and stops in line with one slope, hits the other" {
+  var trail = ground(at(-1000, -1000), at(1000, 400), at(9, 11))
+  expect trail.advance(at(-298, -363))?.wall == 1
+  expect trail.position() == at(1, 1)
+}
+
+test "if a board lies over that other slope, the move stops sooner and hits the first" {
+  slopes = ground(at(-1000, -1000), at(1000, 400), at(9, 11)).walls
+  var trail = Trail.new([Segment { from: at(0, 0), to: at(1000, 600) }], slopes, at(9, 11))
+  expect trail.advance(at(-298, -363))?.wall == 1
+  expect trail.position().y > trail.position().x
+}

@@ -1,4 +1,4 @@
-// Why segments that `touches` calls apart have no point in common.
+// Why segments that `touches` calls apart have no point in common, and ones that cross do.
 part of geometry
 
 proof fn apart_never_meet(a: Segment, b: Segment) {
@@ -32,4 +32,19 @@ proof fn meeting_straddles_line(a: Segment, b: Segment, i: Int, j: Int, n: Int) 
     <= max(exact_side(a, b.from), exact_side(a, b.to))
 
   prove (n - j) * exact_side(a, b.from) + j * exact_side(a, b.to) == 0
+}
+
+// Each segment's sides of the other's line say how far along it they meet.
+proof fn crossing_meets(a: Segment, b: Segment) {
+  claim if exact_side(b, a.from) > 0 >= exact_side(b, a.to)
+      and min(exact_side(a, b.from), exact_side(a, b.to))
+        <= 0
+        <= max(exact_side(a, b.from), exact_side(a, b.to)) {
+    meet(a, b)
+  }
+
+  i = exact_side(b, a.from)
+  at = Meeting { i, j: -exact_side(a, b.from), n: i - exact_side(b, a.to) }
+  prove exact_side(a, b.to) == at.n - at.j
+  prove if 0 < at.i <= at.n and 0 <= at.j <= at.n { meet_at(a, b, at.i, at.j, at.n) }
 }
