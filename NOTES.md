@@ -1,21 +1,19 @@
 # Notes
 
-## Open question
-Should rule 10 hold at the angles between the multiples of 15? The ticket for steps of 5 degrees asks for them on every mountain, and keeps the mountains as they are. But 133 such boards would win alone, on 43 of wild 101 to 300, as `board 5 17 -25` would on wild 117. The ticket doesn't name rule 10, so the rule is kept, and just those boards are refused. To allow them, rule 10 would have to cover only multiples of 15.
-
 ## Rules that must always hold
 1. My orange never skips through a board or the ground, at any angle, however fast it goes.
 2. The same boards always give me the same fall, in whatever order I set them.
 3. All 306 mountains can be won with the boards that I'm given, and none can be won with no boards.
 4. The orange bounces high when frozen, sticks when wet and rolls when warm.
 5. It keeps a condition for a while after it leaves the zone that caused it, and then loses it.
-6. Every drop ends. I win exactly when the orange's path touches the child's reach and the orange isn't squashed, however fast it goes.
+6. Every drop ends, after two minutes at most, even if the orange is still creeping toward the child. I win exactly when the orange's path touches the child's reach and the orange isn't squashed, however fast it goes.
 7. The speeds that I'm shown agree with the positions, and no bounce gives the orange energy.
 8. A drop is of the boards that I've set now, and each of them is in a legal place.
 9. Every bruise comes from a hit or a dead stop, by the same table of speeds, and the report's lines account for all of them.
-10. No single board wins a wild mountain that allows more, in any legal place, at any angle, even with bruises.
+10. No single board wins a wild mountain that allows more, in any legal place, at any angle, even with bruises. A board that would is refused, whatever other boards are set.
 11. A wild number is always the same mountain, in any run and whatever I did before, so a friend can replay my win.
-12. Every layout that I could set in steps of 15 degrees can still be set, and gives the same fall as it did then.
+12. Every old layout, in steps of 15 degrees or of 5, can still be set, and gives the same fall as it did, to the last digit. The one exception is a fall with a false bounce, which is one that breaks rule 13, and that fall only changes from that tick on.
+13. The ground bounces my orange only where the orange really meets it, and only from the open-air side. At a corner, even at its very top, it bounces only as one of the two stretches that meet there would, by the usual rules for bounces and bruises. An orange that clears the corner flies on.
 
 ## Other rules
 - A column is one meter wide and a row is two meters tall. Rows count upward from 0.
@@ -23,10 +21,12 @@ Should rule 10 hold at the angles between the multiples of 15? The ticket for st
 - A zone is a range of columns, and includes the air above it.
 - The orange has one condition at a time, and a new zone takes over only when the old condition has worn off.
 - Boards and the ground give the same bounce. Only the orange's condition changes it.
+- An orange that meets the ground at a corner, to the nearest unit of `ticks`, fits each of the two stretches that it's going into from the open air. If both fit, it may bounce off either, but always the same one for the same boards.
+- A board can be hit from either side, or head on at a tip.
 - A wet orange sticks to slopes of up to 45 degrees, and slides down one of 55 or more. One of 50 barely slows it.
 - In a hit, only the speed at right angles to the surface bruises. A hit at twice the bruising speed leaves two bruises, and so on.
 - The fourth bruise squashes the orange.
-- An orange that hits something eight times in one tick is wedged, and stops dead. That takes a corner between two surfaces. It may then slide or roll on from rest.
+- An orange that hits something eight times in one tick is wedged, and stops dead. That takes a corner between two surfaces. It may then slide or roll on from rest, or stay in its crack, even one that opens downhill.
 - The whole speed that a wedged orange has after the eighth hit bruises it as one hit of that speed would. These bruises show as `X`, and can squash it. If the eighth hit has already ended the drop, the stop adds no bruise and no line.
 - A stop from 1 m/s or more gets a line in the report, after that tick's hits, with its speed rounded down and any bruises. A slower one gets none.
 - The orange turns back just short of what it hits. That's under a millimeter, unless it's skimming another surface or a corner of the ground, when it can be a few centimeters.

@@ -66,20 +66,21 @@ They're a fixed table, src/wild.txt, that's built into the program. tools/find_w
     tmp/find_wild 137 137
 
 ## What's proved
-These hold for every fall, with any boards. A tick is a twentieth of a second. In a hit, the orange is stopped or turned just short of a board or the ground. The hit's speed is the part of the orange's that goes straight into the surface, or head on into a tip.
+These hold for every fall, with any boards. A tick is a twentieth of a second. In a hit, the orange is stopped or turned just short of a board or the ground. The hit's speed is the part of the orange's that goes straight into the surface, or head on into a board's tip.
 
 - **It never skips through anything.** The orange's path, from the picnic to its landing place, never touches or crosses a board or the ground, at any speed or angle. The positions recorded for each tick lie along that path, in order. A board is centered where you set it, but its length and angle are only tested.
+- **The ground only bounces an orange that runs into it from the open air,** even at a corner. The move starts and stops on the open-air side of the stretch that's hit, and would have met that stretch, either as it set out or from where it stopped. The bounce is worked out from that side, and never from below or end on. That a move which touches the ground has such a stretch, or a board, to hit is checked on every move.
 - **The same boards give the same fall,** in whatever order they're set. Two boards that lie in the same place are the same board. A fall is traced in whole numbers, with no clock and no randomness.
 - **Speeds agree with positions.** Only gravity and hits change the speed. A tick with no hit moves the orange by exactly the speed recorded for it. In a tick with hits, no move goes against the orange's speed, or farther than a whole tick would take it, but just how far is only tested.
 - **Every hit bruises by the table above,** according to its speed.
-- **Eight hits in one tick wedge the orange, and it stops dead.** The whole speed that it had left bruises it by the same table, unless the eighth hit had already ended the drop. One surface alone can't wedge it, except at its very tip.
+- **Eight hits in one tick wedge the orange, and it stops dead.** The whole speed that it had left bruises it by the same table, unless the eighth hit had already ended the drop. One surface alone can't wedge it, except for a board at its very tip.
 - **Every bruise comes from a hit or a dead stop,** and the bruises of the events in the report add up to the total. How those events are printed is only tested.
 - **Every hit bounces as its condition says,** at any angle. A frozen orange gets back at least 70% of the hit's speed, if that's 4 m/s or more. A wet one doesn't bounce, and stops dead unless the hit is a glancing one. A warm one gets back at most a quarter, and loses at most a twentieth of the hit's speed from its roll. For those two, rounding is allowed 2.5 cm/s. No hit adds more speed than 0.1% and 0.1 m/s.
 - **Conditions follow the zones** in every tick, and linger for just the times in the table. Which zone gives which condition is only tested.
 - **You win exactly when the path touches the child's reach and the orange has at most three bruises,** at any speed. The reach is 2 m to either side of the child's feet and at most 3 m above them, the edge included. The first straight move that touches it is the last, and at most one hit follows. Where the child's feet are is only tested.
 - **Every drop ends,** within two minutes. It only counts as stopped after three seconds in one spot and one condition, or ten in one spot. That a fourth bruise ends the drop at once is only tested.
 
-Bruises and bounces are proved for the board or stretch of ground that the program says was hit. That it picks the right one, and the right side of it, and that the orange is really there, is only tested. Very rarely it's wrong at a corner of the ground, and the orange bounces off nothing (see REVIEWS.md).
+Bruises and bounces are proved for the board or stretch of ground that the program says was hit. That it's the first one in the orange's way, and that the orange stops close to it, is only tested.
 
 And of the game:
 
@@ -96,7 +97,8 @@ And of the game:
 - Every mountain can be won without a bruise, and the hints lead to a win from any layout.
 - A board is refused as underground exactly if none of it shows. That's tried for every board on the six, and on twelve of the wild mountains.
 - A board's ends lie at its true angle, to the nearest unit, and it's drawn at the nearest multiple of 15. That's tried at all 36 angles.
-- Layouts in steps of 15 degrees give the falls that they always have. A sample of them is pinned to the last digit.
+- At a corner, the orange bounces off the stretch that it meets first. It only bounces off the other if it meets the corner itself, to the nearest unit, and is going into both. That's tried by throwing it at the mountains' corners.
+- A layout gives the fall that it always has, but for a false bounce at a corner (rule 12 in NOTES.md). The tests pin every mountain's falls with no boards and with the hinted ones, and a sample of others, to the last digit. slow/single_falls.stet pins the fall of every single board, and is run by hand.
 - No board at a multiple of 15 degrees is refused for winning alone. The tests try every board that comes within a millimeter of the orange's way, on all of wild 101 to 300. slow/single_boards.stet tries every board anywhere, and is run by hand.
 - On each wild mountain, the hinted layout uses all the boards allowed, wins with no bruise, and loses without any one of them. In that win, the orange touches a board or the ground frozen, wet and warm.
 - Each wild mountain has the picnic ledge at its top, in snow, and all three zones, at least seven columns wide. The child shows whole, on the lowest ground, which is level across the reach.
@@ -105,4 +107,4 @@ And of the game:
 - All that's printed and read: that `ticks` shows the recorded positions and speeds, that the picture shows them to within a row, the report, and the reading of commands.
 
 ## What's checked at run time
-Overflow and indexes are checked where they aren't proved, as is that a wall that's hit is at least a meter long. So the proofs are about calls that don't panic.
+Overflow and indexes are checked where they aren't proved, as is that a wall that's hit is at least a meter long, and that no move touches the ground only from below. So the proofs are about calls that don't panic.

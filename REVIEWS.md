@@ -55,3 +55,6 @@ The others are `wild 207`, `board 19 14 30`, `board 17 12 -15` at tick 246; `wil
 ### For the owner to decide
 - **May a fix for that bug change these old falls?** The program from before steps of 5 prints the same bytes for all five. So putting them right breaks the ticket's "Every layout that I can set today gives the same fall as before", which is rule 12 in NOTES.md.
 - **A wedged orange can stay in a crack that opens downhill.** After `mountain 4`, `board 42 8 -5`, `board 38 8 5` and `drop`, a warm orange lies still on a 5 degree slope, with nothing in its way downhill. About 20 of the random layouts did that. NOTES.md says only that it may roll on, so this isn't counted as a bug.
+
+## Since those reviews
+The bounce off nothing is fixed, and the owner has settled every question above. NOTES.md has the rules.
