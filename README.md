@@ -98,7 +98,7 @@ And of the game:
 - A board is refused as underground exactly if none of it shows. That's tried for every board on the six, and on twelve of the wild mountains.
 - A board's ends lie at its true angle, to the nearest unit, and it's drawn at the nearest multiple of 15. That's tried at all 36 angles.
 - At a corner, the orange bounces off the stretch that it meets first. It only bounces off the other if it meets the corner itself, to the nearest unit, and is going into both. That's tried by throwing it at the mountains' corners.
-- A layout gives the fall that it always has, but for a false bounce at a corner (rule 12 in NOTES.md). The tests pin every mountain's falls with no boards and with the hinted ones, and a sample of others, to the last digit. slow/single_falls.stet pins the fall of every single board, and is run by hand.
+- A layout gives the fall that it always has. The tests pin every mountain's falls with no boards and with the hinted ones, and a sample of others, to the last digit. slow/single_falls.stet pins the fall of every single board, and is run by hand.
 - No board at a multiple of 15 degrees is refused for winning alone. The tests try every board that comes within a millimeter of the orange's way, on all of wild 101 to 300. slow/single_boards.stet tries every board anywhere, and is run by hand.
 - On each wild mountain, the hinted layout uses all the boards allowed, wins with no bruise, and loses without any one of them. In that win, the orange touches a board or the ground frozen, wet and warm.
 - Each wild mountain has the picnic ledge at its top, in snow, and all three zones, at least seven columns wide. The child shows whole, on the lowest ground, which is level across the reach.
