@@ -1,3 +1,9 @@
+fn game_after(lines: [Str]) -> Game {
+  var game = Game.new()
+  for line in lines { _ = game.answer(line) }
+  game
+}
+
 fn last_line(edit game: Game, line: Str) -> Text { game.answer(line).last() else "" }
 
 // Types what each hint suggests, up to the drop, and returns the answer to that.
@@ -180,10 +186,21 @@ test "each mountain keeps its own boards and best drop" {
   expect last_line(edit game, "mountain 3") == "  1: column 20, row 20, angle 45"
 }
 
+test "mountains shows the best win, which a better one replaces and a loss doesn't" {
+  var game = game_after(["mountain 2", "board 30 13 -75", "drop"])
+  expect game.answer("mountains")[1] == "> 2  The Canyon     2 boards  won with 1 bruise"
+
+  for line in ["move 1 31 13 15", "drop", "clear"] { _ = game.answer(line) }
+  expect not is_win(game.answer("drop"))
+  expect game.answer("mountains")[1] == "> 2  The Canyon     2 boards  won with 0 bruises"
+}
+
 test "a line that can't be obeyed gets a reason, and changes nothing" {
   (line, reason) = each(
     ("mountain 0", "The mountains are 1 to 6."),
     ("mountain 7", "The mountains are 1 to 6."),
+    ("mountain -1", "The mountains are 1 to 6."),
+    ("mountain 99999999999999999999", "Type mountain NUMBER, as in: mountain 2"),
     ("wild 0", "The wild mountains are 1 to 300."),
     ("wild -1", "The wild mountains are 1 to 300."),
     ("wild 301", "The wild mountains are 1 to 300."),
@@ -196,6 +213,8 @@ test "a line that can't be obeyed gets a reason, and changes nothing" {
     ("wild 99999999999999999999x", "Type wild NUMBER, as in: wild 137"),
     ("ticks", "Type drop first."),
     ("remove 1", "There's no board with that number."),
+    ("remove -1", "There's no board with that number."),
+    ("remove 99999999999999999999", "Type remove NUMBER, as in: remove 1"),
     ("board 10 1 0", "That board would be wholly underground."),
     ("board 10 15 7", "An angle is a multiple of 5 from -90 to 90."),
     ("board 10 15 95", "An angle is a multiple of 5 from -90 to 90."),
@@ -222,6 +241,20 @@ test "help gives the child's reach in meters, since two columns away can be too 
     "It can take 3 bruises. To win, get it within 2 m of the child to either side,",
     "and at most 3 m up. A column is 1 m wide, and a row is 2 m tall.",
   ]
+}
+
+test "help tells what each zone does to the orange" {
+  var game = Game.new()
+  expect game.answer("help").join("\n").contains("""
+
+    In the snow the orange is frozen, and bounces high.
+      It stays frozen for 1.5 s afterward, and a hit of 15 m/s bruises it.
+    In the forest the orange is wet, and sticks to all but steep slopes.
+      It stays wet for 2 s afterward, and a hit of 12 m/s bruises it.
+    In the desert the orange is warm, and rolls.
+      It stays warm for 1 s afterward, and a hit of 8 m/s bruises it.
+
+    """)
 }
 
 test "ground lists the corners and the child's column" {
@@ -335,6 +368,40 @@ test "a board that would win wild 117 alone gets a reason, and changes nothing" 
   _ = game.answer("clear")
   expect last_line(edit game, "board 30 15 0") == "  1: column 30, row 15, angle 0"
   expect game.answer("board 5 17 -25") == reason
+}
+
+test "the other reasons to refuse a board come before its winning alone" {
+  var game = game_after(["wild 117", "board 30 15 0", "board 70 21 0"])
+  expect game.answer("board 5 17 -25") == ["All of your boards are in use. Move or remove one."]
+  expect game.answer("move 3 5 17 -25") == ["There's no board with that number."]
+  expect game.answer("move 2 5 17 -25")
+    == ["That board would win alone, and this mountain takes more than one."]
+}
+
+test "the report tells of a board by its new number once an earlier one is removed" {
+  summary = "Bruises: 0. Condition: warm. Landing place: column 65, row 1, in the desert."
+  var game = game_after(["mountain 4", "board 70 21 0", "board 40 8 0"])
+  before = game.answer("drop")
+  expect before.has("  4.60 s  column 38, row 8   hits board 2 at 5 m/s")
+  expect is_win(before) and before.has(summary)
+
+  _ = game.answer("remove 1")
+  after = game.answer("drop")
+  expect after.has("  4.60 s  column 38, row 8   hits board 1 at 5 m/s")
+  expect is_win(after) and after.has(summary)
+}
+
+test "a board may go through the child, and a hit on it in the child's reach bruises" {
+  (answer, _) = dropped("mountain 4", ["40 8 0", "67 1 0"])
+  expect answer.has("  6.60 s  column 65, row 1   hits board 2 at 16 m/s: 2 bruises")
+  expect is_win(answer) and answer.any(line => line.starts_with("Bruises: 2."))
+}
+
+test "the last drop's trail stays in the picture when its board is cleared" {
+  var game = game_after(["board 8 13 -30", "drop"])
+  view = game.answer("clear")
+  expect view.has("13 |#####  *      ****")
+  expect view.last_items(2) == ["The last drop: {picture.legend}", "Boards: 0 of 1 in use."]
 }
 
 // The answers to drop and to ticks, in a new game.
