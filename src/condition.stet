@@ -40,7 +40,7 @@ pub fn Condition.rebound(self, hit: Split) -> Split {
     10 * result.across >= 7 * hit.across
   }
 
-  // Wet, it never bounces, and it stops dead unless the hit is a glancing one.
+  // Wet, it never bounces, and it sticks unless the hit is a glancing one.
   claim if self == :wet { result.across == 0 }
   claim if self == :wet and hit.along.abs() <= hit.across { result.along == 0 }
 

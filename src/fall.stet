@@ -17,8 +17,8 @@ pub const max_ticks = 120 * ticks_per_second
 const gravity = 10 * meter_per_second / ticks_per_second
 const slip = Vector { x: 2 * meter_per_second, y: 0 }
 
-// An orange that's wedged in a corner could bounce without end in one tick, so it stops dead after
-// this many hits. If it kept its speed, gravity would add to that while it lay still.
+// An orange in a crack could bounce without end in one tick, so after this many hits it's wedged,
+// and loses all its speed. If it kept that speed, gravity would add to it while it lay still.
 const max_hits_per_tick = 8
 
 // The orange has stopped once it has stayed near one spot, in one condition, for longer than any
@@ -50,14 +50,14 @@ pub type Fall {
   claim @snapshots[0].hit_count == 0 and @last.hit_count == @hits.size
   claim every i in 1..@snapshots.size { is_tick(@snapshots[i - 1], @snapshots[i], @hits) }
 
-  // Each wedge is the stop after a tick's eighth hit, from the speed that this hit left.
+  // Each wedge follows a tick's eighth hit, and takes the speed that this hit left.
   claim @snapshots[0].wedge_count == 0 and @last.wedge_count == @wedges.size
   claim every i in 1..@snapshots.size {
     fits_its_wedge(@snapshots[i - 1], @snapshots[i], @hits, @wedges)
   }
 
-  // Every bruise comes from a hit or a dead stop, and the fourth squashes the orange.
-  claim @bruises == @hits.sum(touch => touch.bruises) + @wedges.sum(stop => stop.bruises)
+  // Every bruise comes from a hit or a wedge, and the fourth squashes the orange.
+  claim @bruises == @hits.sum(touch => touch.bruises) + @wedges.sum(wedge => wedge.bruises)
   claim (@ending == :squashed) == (@bruises > 3)
 
   // A drop is only lost in another way for a reason that the snapshots show.
@@ -97,8 +97,8 @@ pub fn trace(mountain: Mountain, boards: [Board]) -> Fall uses nothing {
     not is_reached_by(at.path_index, result.path, mountain.child_feet())
   }
 
-  // Every dead stop counts, unless the eighth hit has already ended the fall.
-  claim result.counts_every_stop(mountain.child_feet())
+  // Every wedge counts, unless the eighth hit has already ended the fall.
+  claim result.counts_every_wedge(mountain.child_feet())
 
   claim terminates
 
@@ -134,7 +134,7 @@ fn trace_in_order(mountain: Mountain, boards: [Board]) -> Fall {
     not is_reached_by(at.path_index, result.path, mountain.child_feet())
   }
 
-  claim result.counts_every_stop(mountain.child_feet())
+  claim result.counts_every_wedge(mountain.child_feet())
 
   var orange = Orange.new(mountain, boards)
   var snapshots: List<Snapshot> = [orange.snapshot()]
@@ -168,9 +168,9 @@ fn trace_in_order(mountain: Mountain, boards: [Board]) -> Fall {
       fits_its_wedge(snapshots[i - 1], snapshots[i], orange.hits, orange.wedges)
     }
 
-    invariant every i in 1..orange.tick { counts_its_stop(snapshots[i - 1], snapshots[i]) }
+    invariant every i in 1..orange.tick { counts_its_wedge(snapshots[i - 1], snapshots[i]) }
     invariant if orange.tick > 0 {
-      orange.has_counted_its_stop(snapshots[orange.tick - 1], mountain.child_feet())
+      orange.has_counted_its_wedge(snapshots[orange.tick - 1], mountain.child_feet())
     }
 
     orange.pass_tick(mountain, boards)
@@ -209,7 +209,7 @@ type Orange {
   hits: List<Hit> = [],
   wedges: List<Wedge> = [],
 }
-  claim @bruises == @hits.sum(touch => touch.bruises) + @wedges.sum(stop => stop.bruises)
+  claim @bruises == @hits.sum(touch => touch.bruises) + @wedges.sum(wedge => wedge.bruises)
   claim every touch in @hits { touch.before.path_index < @trail.path.size }
 
 fn Orange.new(mountain: Mountain, boards: [Board]) -> Orange {
@@ -266,7 +266,7 @@ fn Orange.pass_tick(edit self, mountain: Mountain, boards: [Board]) {
   claim fits_its_wedge((old self).snapshot(), @snapshot(), @hits, @wedges)
   claim if not is_reached_by(old @trail.path.size - 1, old @trail.path, mountain.child_feet()) {
     ends_on_reaching(@trail.path, @hits, mountain.child_feet())
-      and @has_counted_its_stop((old self).snapshot(), mountain.child_feet())
+      and @has_counted_its_wedge((old self).snapshot(), mountain.child_feet())
   }
 
   claim @rest == (old @rest).after_tick_at(@trail.position())
@@ -305,7 +305,7 @@ fn Orange.fly(edit self, mountain: Mountain, boards: [Board]) {
   claim fits_its_wedge((old self).snapshot(), @snapshot(), @hits, @wedges)
   claim if not is_reached_by(old @trail.path.size - 1, old @trail.path, mountain.child_feet()) {
     ends_on_reaching(@trail.path, @hits, mountain.child_feet())
-      and @has_counted_its_stop((old self).snapshot(), mountain.child_feet())
+      and @has_counted_its_wedge((old self).snapshot(), mountain.child_feet())
   }
 
   spec start = @snapshot()
@@ -342,15 +342,15 @@ fn Orange.fly(edit self, mountain: Mountain, boards: [Board]) {
     if @sudden_ending(mountain) is not none { break }
   }
 
-  if @hits.size - earlier_hits == max_hits_per_tick { @stop_dead(mountain) }
+  if @hits.size - earlier_hits == max_hits_per_tick { @get_wedged(mountain) }
 }
 
-// The stop doesn't count if the last hit has already ended the fall.
-fn Orange.stop_dead(edit self, mountain: Mountain) {
+// The wedge doesn't count if the last hit has already ended the fall.
+fn Orange.get_wedged(edit self, mountain: Mountain) {
   if @sudden_ending(mountain) is none {
-    stop = Wedge.new(@snapshot())
-    @wedges.push(stop)
-    @bruises += stop.bruises
+    wedge = Wedge.new(@snapshot())
+    @wedges.push(wedge)
+    @bruises += wedge.bruises
   }
 
   @velocity = Vector { x: 0, y: 0 }

@@ -145,7 +145,7 @@ fn rattled(land: Mountain, x: Int) -> Orange {
   orange
 }
 
-test "a dead stop adds nothing if the eighth hit is in reach, or out of the picture" {
+test "a wedge adds nothing if the eighth hit is in reach, or out of the picture" {
   land = cliff(:snow, 2)
   distance = rattled(land, 0).trail.position().x
   (edge, ending) = each((645_000, Ending.caught), (720_000, Ending.left_the_mountain))

@@ -59,23 +59,23 @@ spec fn can_follow(earlier: Hit, later: Hit) -> Bool {
 spec fn fits_its_wedge(start: Snapshot, end: Snapshot, hits: [Hit], wedges: [Wedge]) -> Bool {
   if end.wedge_count == start.wedge_count { return true }
 
-  stop = wedges.get(start.wedge_count) else return false
+  wedge = wedges.get(start.wedge_count) else return false
   eighth = hits.get(start.hit_count + 7) else return false
   end.wedge_count == start.wedge_count + 1
     and end.hit_count == start.hit_count + 8
-    and stop.before.velocity == eighth.after
-    and stop.before.tick == end.tick
-    and stop.before.position == end.position
-    and stop.before.condition == end.condition
+    and wedge.before.velocity == eighth.after
+    and wedge.before.tick == end.tick
+    and wedge.before.position == end.position
+    and wedge.before.condition == end.condition
 }
 
-spec fn counts_its_stop(start: Snapshot, end: Snapshot) -> Bool {
+spec fn counts_its_wedge(start: Snapshot, end: Snapshot) -> Bool {
   if end.hit_count == start.hit_count + 8 { end.wedge_count == start.wedge_count + 1 }
 }
 
-// A stop is left out exactly if the orange was already caught, lost or squashed. `bruises` and
+// A wedge is left out exactly if the orange was already caught, lost or squashed. `bruises` and
 // `is_reached` are as the tick ends.
-spec fn counts_its_stop_unless_over(
+spec fn counts_its_wedge_unless_over(
   start: Snapshot,
   end: Snapshot,
   wedges: [Wedge],
@@ -83,23 +83,23 @@ spec fn counts_its_stop_unless_over(
   is_reached: Bool,
 ) -> Bool {
   is_gone = is_reached or not is_in_picture(end)
-  if wedges.get(start.wedge_count) is some(stop) {
-    return not is_gone and bruises - stop.bruises <= 3
+  if wedges.get(start.wedge_count) is some(wedge) {
+    return not is_gone and bruises - wedge.bruises <= 3
   }
 
-  counts_its_stop(start, end) or is_gone or bruises > 3
+  counts_its_wedge(start, end) or is_gone or bruises > 3
 }
 
-spec fn Orange.has_counted_its_stop(self, start: Snapshot, feet: Vector) -> Bool {
+spec fn Orange.has_counted_its_wedge(self, start: Snapshot, feet: Vector) -> Bool {
   is_reached = is_reached_by(@trail.path.size - 1, @trail.path, feet)
-  counts_its_stop_unless_over(start, @snapshot(), @wedges, @bruises, is_reached)
+  counts_its_wedge_unless_over(start, @snapshot(), @wedges, @bruises, is_reached)
 }
 
-spec fn Fall.counts_every_stop(self, feet: Vector) -> Bool {
+spec fn Fall.counts_every_wedge(self, feet: Vector) -> Bool {
   start = @snapshots.get(@last.tick - 1) else return @wedges.is_empty()
   is_reached = is_reached_by(@last.path_index, @path, feet)
-  counts_its_stop_unless_over(start, @last, @wedges, @bruises, is_reached)
-    and every i in 1..@last.tick { counts_its_stop(@snapshots[i - 1], @snapshots[i]) }
+  counts_its_wedge_unless_over(start, @last, @wedges, @bruises, is_reached)
+    and every i in 1..@last.tick { counts_its_wedge(@snapshots[i - 1], @snapshots[i]) }
 }
 
 spec fn follows_zones(snapshots: [Snapshot], mountain: Mountain) -> Bool {

@@ -440,7 +440,7 @@ test "an orange that stops 7 cm short of the reach loses" {
   ]
 }
 
-test "an orange that's stopped dead from 16 m/s gets two bruises" {
+test "an orange that's wedged at 16 m/s gets two bruises" {
   (answer, _) = dropped("mountain 2", ["67 5 -15"])
   expect answer.count(line => line.contains("wedged")) == 1
   expect answer.last_items(4) == [
@@ -451,7 +451,7 @@ test "an orange that's stopped dead from 16 m/s gets two bruises" {
   ]
 }
 
-test "a dead stop that leaves the fourth bruise squashes the orange there and then" {
+test "a wedge that leaves the fourth bruise squashes the orange there and then" {
   (answer, ticks) = dropped("mountain 2", ["57 7 -45", "67 5 -15"])
   expect answer.last_items(3) == [
     "  6.60 s  column 67, row 5   is wedged at 10 m/s: 1 bruise",
@@ -462,7 +462,7 @@ test "a dead stop that leaves the fourth bruise squashes the orange there and th
   expect last_tick(ticks)[0] == 132
 }
 
-test "a dead stop's bruise is added to a hit's" {
+test "a wedge's bruise is added to a hit's" {
   (answer, _) = dropped("mountain 5", ["31 9 -45"])
   expect answer.last_items(3) == [
     "  3.75 s  column 29, row 10  is wedged at 10 m/s: 1 bruise",
@@ -471,7 +471,7 @@ test "a dead stop's bruise is added to a hit's" {
   ]
 }
 
-test "a dead stop from 1 m/s is told, though it leaves no bruise" {
+test "a wedge from 1 m/s is told, though it leaves no bruise" {
   (answer, _) = dropped("mountain 4", ["32 9 -45"])
   expect answer.last_items(3) == [
     "  4.15 s  column 33, row 9   is wedged at 1 m/s",

@@ -121,7 +121,7 @@ test "a fall beside a steep cliff is drawn within a row of where it was" {
 fn expect_drawn_in_place(land: Mountain, boards: [Board]) {
   traced = fall.trace(land, boards)
   bruising = traced.hits.filter(touch => touch.bruises > 0).map(touch => touch.before)
-    + traced.wedges.filter(stop => stop.bruises > 0).map(stop => stop.before)
+    + traced.wedges.filter(wedge => wedge.bruises > 0).map(wedge => wedge.before)
   for i, line in picture.draw(land, boards, traced)[..22] {
     for offset, symbol in line.bytes {
       moments: List<Snapshot> = match symbol {
@@ -154,7 +154,7 @@ test "an orange that lands on an open slope as a tick ends rolls on" {
   expect_believable(handmade[5].mountain, boards)
 }
 
-test "an orange that grazes a cliff at 20 m/s doesn't stop dead on its face" {
+test "an orange that grazes a cliff at 20 m/s isn't wedged on its face" {
   boards = [plank(44, 10, 75), plank(44, 10, -75)]
   expect fall.trace(handmade[1].mountain, boards).snapshots[121].velocity.y < -9000
   expect_believable(handmade[1].mountain, boards)
@@ -327,7 +327,7 @@ test "whichever board meets the ground, the report accounts for every bruise" {
 // Works out the bruises from the speeds alone: each hit's, and whatever a tick loses after its
 // hits.
 fn expect_bruises_to_add_up(land: Mountain, boards: [Board], traced: Fall) {
-  var bruises = 0, stops = List<Int>()
+  var bruises = 0, wedge_speeds = List<Int>()
   for i in 1..traced.snapshots.size {
     (start, end) = (traced.snapshots[i - 1], traced.snapshots[i])
     firmness = [15, 12, 8][Int(end.condition)]
@@ -342,14 +342,14 @@ fn expect_bruises_to_add_up(land: Mountain, boards: [Board], traced: Fall) {
       or not (0 <= end.position.x < 72 * meter)
     if speed >= 1 and not is_over {
       bruises += speed / firmness
-      stops.push(speed)
+      wedge_speeds.push(speed)
     }
   }
 
   expect traced.bruises == bruises
   events = report.story(land, boards, traced).filter(line => line.contains(" s  column "))
   expect events.filter_map(line => number_after(": ", line)).sum() == bruises
-  expect events.filter_map(line => number_after("is wedged at ", line)) == stops
+  expect events.filter_map(line => number_after("is wedged at ", line)) == wedge_speeds
 }
 
 fn number_after(label: Str, line: Str) -> Int? {
@@ -375,7 +375,7 @@ fn expect_believable(land: Mountain, boards: [Board]) {
   expect traced == fall.trace(land, boards.reversed())
   expect traced.ending != :out_of_time
   expect traced.bruises
-    == traced.hits.sum(hit => hit.bruises) + traced.wedges.sum(stop => stop.bruises)
+    == traced.hits.sum(hit => hit.bruises) + traced.wedges.sum(wedge => wedge.bruises)
 
   for i in 1..traced.path.size {
     expect not boards.any(piece => crosses(traced.path[i - 1], traced.path[i], piece.line()))

@@ -105,8 +105,8 @@ pub fn draw(mountain: Mountain, boards: [Board], fall: Fall?) -> List<Text> {
       if hit.bruises > 0 { canvas.mark(mountain, hit.before.position, 'X') }
     }
 
-    for stop in traced.wedges {
-      if stop.bruises > 0 { canvas.mark(mountain, stop.before.position, 'X') }
+    for wedge in traced.wedges {
+      if wedge.bruises > 0 { canvas.mark(mountain, wedge.before.position, 'X') }
     }
   }
 

@@ -34,7 +34,7 @@ test "an orange at the foot of a steep cliff is drawn there, and not halfway up"
   expect line.starts_with(" 1 |") and line.find('@') == 4 + 40
 }
 
-test "a dead stop's bruise shows where it happened, once the orange has rolled away" {
+test "a wedge's bruise shows where it happened, once the orange has rolled away" {
   oasis = handmade[4].mountain
   boards = [
     Board { column: 26, row: 11, angle: -75 },

@@ -30,7 +30,7 @@ fn seconds(tick: Int) -> Text {
   "{hundredths / 100}.{(hundredths % 100).zero_pad(2)}"
 }
 
-// Within a tick, a new condition comes first, then the hits, and then a dead stop.
+// Within a tick, a new condition comes first, then the hits, and then a wedge.
 fn timeline(boards: [Board], traced: Fall) -> List<Event> {
   // No bruise goes untold, or is told twice.
   claim result.sum(event => event.bruises) == traced.bruises
@@ -78,13 +78,13 @@ fn describe(hit: Hit, boards: [Board]) -> Text {
   "hits {surface} at {hit.speed / meter_per_second} m/s"
 }
 
-// An orange that lies in a crack can be wedged again in every tick, so slow stops aren't told.
+// An orange that lies in a crack can be wedged again in every tick, so slow wedges aren't told.
 fn notable_wedges(traced: Fall) -> List<Event> {
-  claim result.sum(event => event.bruises) == traced.wedges.sum(stop => stop.bruises)
+  claim result.sum(event => event.bruises) == traced.wedges.sum(wedge => wedge.bruises)
 
-  traced.wedges.filter(stop => stop.speed >= meter_per_second).map(stop => {
-    what = "is wedged at {stop.speed / meter_per_second} m/s"
-    Event { at: stop.before, what, bruises: stop.bruises }
+  traced.wedges.filter(wedge => wedge.speed >= meter_per_second).map(wedge => {
+    what = "is wedged at {wedge.speed / meter_per_second} m/s"
+    Event { at: wedge.before, what, bruises: wedge.bruises }
   })
 }
 

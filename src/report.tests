@@ -32,14 +32,14 @@ fn wedge_line_count(mountain: Mountain, boards: [Board]) -> Int {
   told(mountain, boards).count(line => line.contains("is wedged"))
 }
 
-test "a stop from exactly 1 m/s gets a line, and one from just under it doesn't" {
+test "a wedge at exactly 1 m/s gets a line, and one from just under it doesn't" {
   oasis = handmade[4].mountain
   exactly = [plank(16, 17, 75), plank(20, 13, -60)]
-  expect fall.trace(oasis, exactly).wedges.any(stop => stop.speed == 500)
+  expect fall.trace(oasis, exactly).wedges.any(wedge => wedge.speed == 500)
   expect wedge_line_count(oasis, exactly) == 1
 
   just_under = [plank(29, 11, 45), plank(27, 9, 75), plank(28, 11, 90)]
-  expect fall.trace(oasis, just_under).wedges.any(stop => stop.speed == 499)
+  expect fall.trace(oasis, just_under).wedges.any(wedge => wedge.speed == 499)
   expect wedge_line_count(oasis, just_under) == 0
 }
 

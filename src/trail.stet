@@ -25,15 +25,15 @@ spec fn reaches(wall: Segment, from: Vector, step: Vector) -> Bool {
   exact_side(wall, from) == 0 or not keeps_its_side(wall, from, step)
 }
 
-// The move starts and stops on the slope's open-air side, and would have gone on to a point of the
-// slope itself. The stop is rounded, so it may be a little off the move's line.
-spec fn runs_into(slope: Segment, move: Segment, stop: Vector) -> Bool {
+// The move starts and turns on the slope's open-air side, and would have gone on to a point of the
+// slope itself. The turning point is rounded, so it may be a little off the move's line.
+spec fn runs_into(slope: Segment, move: Segment, turning_point: Vector) -> Bool {
   exact_side(slope, move.from) > 0
-    and exact_side(slope, stop) > 0
-    and (meet(move, slope) or meet(Segment { from: stop, to: move.to }, slope))
+    and exact_side(slope, turning_point) > 0
+    and (meet(move, slope) or meet(Segment { from: turning_point, to: move.to }, slope))
 }
 
-// Which wall stopped a move, and what part of the move came before it.
+// Which wall blocked a move, and what part of the move came before it.
 pub data Contact { wall: Size, part: Int }
 
 pub fn Trail.new(boards: [Segment], slopes: [Segment], start: Vector) -> Trail {
@@ -55,12 +55,12 @@ pub fn Trail.advance(edit self, step: Vector) -> Contact? {
   claim is_part_of_step((old self).position(), @position(), step)
   claim if result is some(contact) { 0 <= contact.part <= whole }
 
-  // A wall can't stop a move that stays to one side of it.
+  // A wall can't block a move that stays to one side of it.
   claim if result is some(contact) {
     contact.wall < @walls.size and reaches(@walls[contact.wall], (old self).position(), step)
   }
 
-  // The ground only stops a move that runs into it from the open air.
+  // The ground only blocks a move that runs into it from the open air.
   claim if result is some(contact) and contact.wall >= @board_count {
     start = (old self).position()
     runs_into(@walls[contact.wall], Segment { from: start, to: start.plus(step) }, @position())
@@ -73,14 +73,14 @@ pub fn Trail.advance(edit self, step: Vector) -> Contact? {
     return none
   }
 
-  // The stopping point is rounded, which can put it on or past a wall, so back off until it's
+  // The turning point is rounded, which can put it on or past a wall, so back off until it's
   // clear, and has a wall to hit from there.
   var margin = 1
   while margin < contact.part {
-    stop = from.plus(step.scaled(contact.part - margin, whole))
-    is_clear = @first_contact(Segment { from, to: stop }) is none
-    if is_clear and @wall_hit_at(stop, move, contact.wall) is some(wall) {
-      @path.push(stop)
+    turning_point = from.plus(step.scaled(contact.part - margin, whole))
+    is_clear = @first_contact(Segment { from, to: turning_point }) is none
+    if is_clear and @wall_hit_at(turning_point, move, contact.wall) is some(wall) {
+      @path.push(turning_point)
       return Contact { wall, part: contact.part }
     }
 
@@ -95,14 +95,14 @@ fn Trail.can_be_hit(self, wall: Size, from: Vector) -> Bool {
   wall < @board_count or @walls[wall].side(from) > 0
 }
 
-// The move meets the wall `met`. Beside a corner, rounding can put its stop in line with that slope
+// The move meets the wall `met`. Beside a corner, rounding can put its turn in line with that slope
 // or behind it, and so over the next slope. At the corner itself, that one fits too. Anywhere else
-// the move has cleared it, and has to stop sooner.
-fn Trail.wall_hit_at(self, stop: Vector, move: Segment, met: Size) -> Size? {
-  if @can_be_hit(met, stop) { return met }
+// the move has cleared it, and has to turn sooner.
+fn Trail.wall_hit_at(self, turning_point: Vector, move: Segment, met: Size) -> Size? {
+  if @can_be_hit(met, turning_point) { return met }
   if not meets_at_an_end(@walls[met], move) { return none }
 
-  next = (try @first_contact(Segment { from: stop, to: move.to })).wall
+  next = (try @first_contact(Segment { from: turning_point, to: move.to })).wall
   if next >= @board_count and @can_be_hit(next, move.from) { next } else { none }
 }
 

@@ -8,13 +8,13 @@ test "a move with nothing in its way is made in full" {
   expect trail.path == [at(0, 500), at(2000, 100)]
 }
 
-test "a move stops just short of the nearest wall" {
+test "a move turns just short of the nearest wall" {
   var trail = Trail.new([shelf(-100), shelf(0), shelf(-200)], [], at(0, 500))
   expect trail.advance(at(0, -1000)) == Contact { wall: 1, part: 5000 }
   expect trail.position() == at(0, 1)
 }
 
-test "a move along a wall's own line stops at its tip" {
+test "a move along a wall's own line turns at its tip" {
   var trail = Trail.new([shelf(0)], [], at(-1500, 0))
   expect trail.advance(at(5000, 0)) == Contact { wall: 0, part: 1000 }
   expect trail.position() == at(-1001, 0)
@@ -58,19 +58,19 @@ test "a move that clips a peak hits the slope that it goes in by, and one over i
   expect clears.advance(at(-side * 200, 0)) is none
 }
 
-test "a move that just clears a corner stops on the open-air side of the slope that it meets" {
+test "a move that just clears a corner turns on the open-air side of the slope that it meets" {
   var trail = ground(at(-1000, 0), at(0, -1000), at(100, 1))
   expect trail.advance(at(-1100, -10))?.wall == 0
   expect trail.position().y > 0
 }
 
-test "a move that meets the corner itself, and stops in line with one slope, hits the other" {
+test "a move that meets the corner itself, and turns in line with one slope, hits the other" {
   var trail = ground(at(-1000, -1000), at(1000, 400), at(9, 11))
   expect trail.advance(at(-298, -363))?.wall == 1
   expect trail.position() == at(1, 1)
 }
 
-test "if a board lies over that other slope, the move stops sooner and hits the first" {
+test "if a board lies over that other slope, the move turns sooner and hits the first" {
   slopes = ground(at(-1000, -1000), at(1000, 400), at(9, 11)).walls
   var trail = Trail.new([Segment { from: at(0, 0), to: at(1000, 600) }], slopes, at(9, 11))
   expect trail.advance(at(-298, -363))?.wall == 1

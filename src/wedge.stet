@@ -1,5 +1,5 @@
-// The dead stop of an orange that's wedged in a corner. Only this module can make a Wedge, so its
-// claims cover every stop of every fall.
+// A wedge is where the orange jams in a crack, and loses all its speed. Only this module can make a
+// Wedge, so its claims cover every wedge of every fall.
 import ./condition { Split }
 import ./hit { bruising_speed, squared }
 import ./snapshot { Snapshot }

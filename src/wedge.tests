@@ -6,7 +6,7 @@ fn bruises_at(state: Condition, x: Int, y: Int) -> Int {
   Wedge.new(Snapshot { tick: 1, position, velocity: Vector { x, y }, condition: state }).bruises
 }
 
-test "a dead stop bruises by its whole speed, from 15, 12 and 8 meters a second" {
+test "a wedge bruises by its whole speed, from 15, 12 and 8 meters a second" {
   (state, x, y) = each(
     (Condition.frozen, 4500, -6000),
     (Condition.wet, 3600, -4800),
