@@ -6,6 +6,7 @@ import ./condition { Peel, Zone, meter_per_second, ticks_per_second }
 import ./geometry { Segment, Vector, exact_side, is_part_of_step, keeps_its_side, meter }
 import ./hit { Hit }
 import ./mountain { Mountain, touches_reach }
+import ./rest { Rest, Stay }
 import ./snapshot { Snapshot }
 import ./trail { Trail, stays_clear, whole }
 import ./wedge { Wedge }
@@ -20,15 +21,6 @@ const slip = Vector { x: 2 * meter_per_second, y: 0 }
 // An orange in a crack could bounce without end in one tick, so after this many hits it's wedged,
 // and loses all its speed. If it kept that speed, gravity would add to it while it lay still.
 const max_hits_per_tick = 8
-
-// The orange has stopped once it has stayed near one spot, in one condition, for longer than any
-// condition lingers. Until then it might dry or thaw, and move on.
-const stopping_distance = meter / 20
-const stopping_ticks = 3 * ticks_per_second
-
-// On the very border of two zones, each condition can nudge it into the other zone without end. So
-// it has also stopped after this long near one spot, whatever its condition.
-const border_stopping_ticks = 10 * ticks_per_second
 
 pub type Ending = caught | squashed | stopped | left_the_mountain | out_of_time
 
@@ -62,7 +54,7 @@ pub type Fall {
 
   // A drop is only lost in another way for a reason that the snapshots show.
   claim if @ending == :stopped {
-    has_rested_in_condition(@snapshots, 60) or has_rested(@snapshots, 200)
+    has_rested_in_one_condition(@snapshots, 60) or has_rested_in_any_condition(@snapshots, 200)
   }
   claim if @ending == :left_the_mountain { not is_in_picture(@last) }
   claim @last.tick <= 2400 and if @ending == :out_of_time { @last.tick == 2400 }
@@ -147,14 +139,7 @@ fn trace_in_order(mountain: Mountain, boards: [Board]) -> Fall {
 
     invariant follows_zones(snapshots, mountain)
 
-    invariant orange.tick <= 2400
-      and orange.rest.ticks <= 200
-      and orange.rest_in_condition.ticks <= 60
-    invariant has_rested(snapshots, orange.rest.ticks)
-    invariant snapshots[orange.tick - orange.rest.ticks].position == orange.rest.spot
-    invariant has_rested_in_condition(snapshots, orange.rest_in_condition.ticks)
-    invariant snapshots[orange.tick - orange.rest_in_condition.ticks].position
-      == orange.rest_in_condition.spot
+    invariant orange.tick <= 2400 and shows_rest(snapshots, orange.rest)
     invariant every i in 0..orange.tick {
       is_in_picture(snapshots[i]) and not mountain.is_in_reach(snapshots[i].position)
     }
@@ -188,22 +173,12 @@ fn trace_in_order(mountain: Mountain, boards: [Board]) -> Fall {
   }
 }
 
-// For how many ticks the orange has stayed near a spot.
-data Rest { spot: Vector, ticks: Size = 0 }
-
-fn Rest.after_tick_at(self, position: Vector) -> Rest {
-  drift = position.minus(@spot)
-  if max(drift.x.abs(), drift.y.abs()) > stopping_distance { return Rest { spot: position } }
-  Rest { spot: @spot, ticks: @ticks + 1 }
-}
-
 // The trail's walls are the boards, in order, and then the ground.
 type Orange {
   trail: Trail,
   velocity: Vector,
   peel: Peel,
   rest: Rest,
-  rest_in_condition: Rest,
   tick: Int = 0,
   bruises: Int = 0,
   hits: List<Hit> = [],
@@ -218,8 +193,7 @@ fn Orange.new(mountain: Mountain, boards: [Board]) -> Orange {
     trail: Trail.new(boards.map(plank => plank.line()), mountain.slopes(), start),
     velocity: slip,
     peel: Peel { condition: mountain.zone_at(start.x).condition },
-    rest: Rest { spot: start },
-    rest_in_condition: Rest { spot: start },
+    rest: Rest.new(start),
   }
 }
 
@@ -246,8 +220,7 @@ fn Orange.sudden_ending(self, mountain: Mountain) -> Ending? {
 
 fn Orange.ending(self, mountain: Mountain) -> Ending? {
   if @sudden_ending(mountain) is some(ending) { return ending }
-  if @rest_in_condition.ticks >= stopping_ticks { return :stopped }
-  if @rest.ticks >= border_stopping_ticks { return :stopped }
+  if @rest.has_stopped() { return :stopped }
   if @tick >= max_ticks { return :out_of_time }
   none
 }
@@ -269,31 +242,20 @@ fn Orange.pass_tick(edit self, mountain: Mountain, boards: [Board]) {
       and @has_counted_its_wedge((old self).snapshot(), mountain.child_feet())
   }
 
-  claim @rest == (old @rest).after_tick_at(@trail.position())
-  claim @rest_in_condition
-    == if @peel.condition == old @peel.condition {
-      (old @rest_in_condition).after_tick_at(@trail.position())
-    } else {
-      Rest { spot: @trail.position() }
-    }
+  claim @rest
+    == (old @rest).after_tick_at(@trail.position(), @peel.condition == old @peel.condition)
 
   @tick += 1
   earlier_condition = @peel.condition
   @peel = @peel.after_tick_in(mountain.zone_at(@trail.position().x))
   @fly(mountain, boards)
-  @rest = @rest.after_tick_at(@trail.position())
-  @rest_in_condition = if @peel.condition == earlier_condition {
-    @rest_in_condition.after_tick_at(@trail.position())
-  } else {
-    Rest { spot: @trail.position() }
-  }
+  @rest = @rest.after_tick_at(@trail.position(), @peel.condition == earlier_condition)
 }
 
 // Applies one tick's gravity, and moves the orange for that tick, bouncing off whatever it hits.
 fn Orange.fly(edit self, mountain: Mountain, boards: [Board]) {
   proved require @trail.board_count == boards.size
-  claim @tick == old @tick and @peel == old @peel
-  claim @rest == old @rest and @rest_in_condition == old @rest_in_condition
+  claim @tick == old @tick and @peel == old @peel and @rest == old @rest
   claim (old @hits).is_prefix_of(@hits) and is_tick((old self).snapshot(), @snapshot(), @hits)
   claim @trail.walls == old @trail.walls and @trail.board_count == boards.size
   claim (old @trail.path).is_prefix_of(@trail.path)

@@ -148,17 +148,32 @@ spec fn ends_on_reaching(path: [Vector], hits: [Hit], feet: Vector) -> Bool {
 spec fn is_in_picture(at: Snapshot) -> Bool { 0 <= at.position.x < 72 * meter }
 
 // For this many ticks, the orange has stayed within 5 cm each way of where it was before them.
-spec fn has_rested(snapshots: [Snapshot], ticks: Int) -> Bool {
+spec fn has_rested_in_any_condition(snapshots: [Snapshot], ticks: Int) -> Bool {
   first = snapshots.size - 1 - ticks
   0 <= first < snapshots.size and every i in first..snapshots.size {
     is_near(snapshots[i].position, snapshots[first].position)
   }
 }
 
-spec fn has_rested_in_condition(snapshots: [Snapshot], ticks: Int) -> Bool {
+spec fn has_rested_in_one_condition(snapshots: [Snapshot], ticks: Int) -> Bool {
   first = snapshots.size - 1 - ticks
-  has_rested(snapshots, ticks)
+  has_rested_in_any_condition(snapshots, ticks)
     and every i in first..snapshots.size { snapshots[i].condition == snapshots[first].condition }
+}
+
+// The snapshots bear out both of the orange's own counts, and neither is past its limit.
+spec fn shows_rest(snapshots: [Snapshot], counts: Rest) -> Bool {
+  Rest { in_one_condition, in_any_condition } = counts
+  in_one_condition.ticks <= 60
+    and in_any_condition.ticks <= 200
+    and has_rested_in_one_condition(snapshots, in_one_condition.ticks)
+    and has_rested_in_any_condition(snapshots, in_any_condition.ticks)
+    and shows_start_of(snapshots, in_one_condition)
+    and shows_start_of(snapshots, in_any_condition)
+}
+
+spec fn shows_start_of(snapshots: [Snapshot], stay: Stay) -> Bool {
+  snapshots.get(snapshots.size - 1 - stay.ticks)?.position == stay.spot
 }
 
 spec fn is_near(a: Vector, b: Vector) -> Bool {
