@@ -24,7 +24,8 @@ fn checksum_of(traced: Fall) -> Int {
   }
 
   for hit in traced.hits {
-    checksum = folded(checksum, [hit.speed, hit.board?.column else -1])
+    column: Int = if hit.wall.surface is :board(plank) { plank.column } else { -1 }
+    checksum = folded(checksum, [hit.speed, column])
   }
 
   folded(checksum, traced.wedges.map(stop => stop.speed) + [traced.bruises])

@@ -9,6 +9,7 @@ import ./mountain { Mountain, touches_reach }
 import ./rest { Rest, Stay }
 import ./snapshot { Snapshot }
 import ./trail { Trail, stays_clear, whole }
+import ./wall { Wall, walls_of }
 import ./wedge { Wedge }
 
 pub const max_bruises = 3
@@ -131,7 +132,7 @@ fn trace_in_order(mountain: Mountain, boards: [Board]) -> Fall {
   var orange = Orange.new(mountain, boards)
   var snapshots: List<Snapshot> = [orange.snapshot()]
   while orange.ending(mountain) is none {
-    invariant every touch in orange.hits { is_among(touch, orange.trail.walls, boards) }
+    invariant every touch in orange.hits { orange.trail.walls.has(touch.wall) }
 
     invariant snapshots.last() == orange.snapshot() and follows_path(snapshots, orange.trail.path)
 
@@ -158,7 +159,7 @@ fn trace_in_order(mountain: Mountain, boards: [Board]) -> Fall {
       orange.has_counted_its_wedge(snapshots[orange.tick - 1], mountain.child_feet())
     }
 
-    orange.pass_tick(mountain, boards)
+    orange.pass_tick(mountain)
     snapshots.push(orange.snapshot())
   }
 
@@ -173,7 +174,6 @@ fn trace_in_order(mountain: Mountain, boards: [Board]) -> Fall {
   }
 }
 
-// The trail's walls are the boards, in order, and then the ground.
 type Orange {
   trail: Trail,
   velocity: Vector,
@@ -190,7 +190,7 @@ type Orange {
 fn Orange.new(mountain: Mountain, boards: [Board]) -> Orange {
   start = mountain.start()
   Orange {
-    trail: Trail.new(boards.map(plank => plank.line()), mountain.slopes(), start),
+    trail: Trail.new(walls_of(boards, mountain.slopes()), start),
     velocity: slip,
     peel: Peel { condition: mountain.zone_at(start.x).condition },
     rest: Rest.new(start),
@@ -225,15 +225,12 @@ fn Orange.ending(self, mountain: Mountain) -> Ending? {
   none
 }
 
-fn Orange.pass_tick(edit self, mountain: Mountain, boards: [Board]) {
-  proved require @trail.board_count == boards.size
+fn Orange.pass_tick(edit self, mountain: Mountain) {
   claim @tick == old @tick + 1 and follows_zone((old self).snapshot(), @snapshot(), mountain)
   claim (old @hits).is_prefix_of(@hits) and is_tick((old self).snapshot(), @snapshot(), @hits)
-  claim @trail.walls == old @trail.walls and @trail.board_count == boards.size
+  claim @trail.walls == old @trail.walls
   claim (old @trail.path).is_prefix_of(@trail.path)
-  claim every touch in @hits {
-    (old @hits).has(touch) or is_among(touch, @trail.walls, boards)
-  }
+  claim every touch in @hits { (old @hits).has(touch) or @trail.walls.has(touch.wall) }
 
   claim (old @wedges).is_prefix_of(@wedges)
   claim fits_its_wedge((old self).snapshot(), @snapshot(), @hits, @wedges)
@@ -248,20 +245,17 @@ fn Orange.pass_tick(edit self, mountain: Mountain, boards: [Board]) {
   @tick += 1
   earlier_condition = @peel.condition
   @peel = @peel.after_tick_in(mountain.zone_at(@trail.position().x))
-  @fly(mountain, boards)
+  @fly(mountain)
   @rest = @rest.after_tick_at(@trail.position(), @peel.condition == earlier_condition)
 }
 
 // Applies one tick's gravity, and moves the orange for that tick, bouncing off whatever it hits.
-fn Orange.fly(edit self, mountain: Mountain, boards: [Board]) {
-  proved require @trail.board_count == boards.size
+fn Orange.fly(edit self, mountain: Mountain) {
   claim @tick == old @tick and @peel == old @peel and @rest == old @rest
   claim (old @hits).is_prefix_of(@hits) and is_tick((old self).snapshot(), @snapshot(), @hits)
-  claim @trail.walls == old @trail.walls and @trail.board_count == boards.size
+  claim @trail.walls == old @trail.walls
   claim (old @trail.path).is_prefix_of(@trail.path)
-  claim every touch in @hits {
-    (old @hits).has(touch) or is_among(touch, @trail.walls, boards)
-  }
+  claim every touch in @hits { (old @hits).has(touch) or @trail.walls.has(touch.wall) }
 
   claim (old @wedges).is_prefix_of(@wedges)
   claim fits_its_wedge((old self).snapshot(), @snapshot(), @hits, @wedges)
@@ -281,7 +275,7 @@ fn Orange.fly(edit self, mountain: Mountain, boards: [Board]) {
     } else {
       latest = @hits[@hits.size - 1]
       @trail.position() == latest.before.position
-        and keeps_its_side(latest.wall, latest.before.position, step)
+        and keeps_its_side(latest.wall.line, latest.before.position, step)
     }
 
     invariant is_part_of_step(Vector { x: 0, y: 0 }, step, @velocity)
@@ -298,7 +292,7 @@ fn Orange.fly(edit self, mountain: Mountain, boards: [Board]) {
     }
 
     contact = @trail.advance(step) else break
-    @bounce_off(@trail.walls[contact.wall], boards.get(contact.wall))
+    @bounce_off(contact.wall)
     time_left -= time_left * contact.part / whole
     step = @hits[@hits.size - 1].onward(time_left, whole)
     if @sudden_ending(mountain) is not none { break }
@@ -318,16 +312,11 @@ fn Orange.get_wedged(edit self, mountain: Mountain) {
   @velocity = Vector { x: 0, y: 0 }
 }
 
-fn Orange.bounce_off(edit self, wall: Segment, plank: Board?) {
-  proved require if plank is none { exact_side(wall, @trail.position()) > 0 }
+fn Orange.bounce_off(edit self, wall: Wall) {
+  proved require if wall.surface is :ground { exact_side(wall.line, @trail.position()) > 0 }
 
-  touch = Hit.new(@snapshot(), wall, plank)
+  touch = Hit.new(@snapshot(), wall)
   @hits.push(touch)
   @bruises += touch.bruises
   @velocity = touch.after
-}
-
-// The hit names one of the trail's walls, and the board that the wall stands for.
-spec fn is_among(touch: Hit, walls: [Segment], boards: [Board]) -> Bool {
-  any i in 0..walls.size { touch.wall == walls[i] and touch.board == boards.get(i) }
 }

@@ -137,11 +137,11 @@ fn rattled(land: Mountain, x: Int) -> Orange {
   roof = Segment { from: Vector { x: 80 * meter, y: 30_100 }, to: Vector { x: 0, y: 30_100 } }
   var orange = Orange {
     ..Orange.new(land, []),
-    trail: Trail.new([], [floor, roof], Vector { x, y: 30_050 }),
+    trail: Trail.new(walls_of([], [floor, roof]), Vector { x, y: 30_050 }),
     velocity: Vector { x: 15_000, y: 6000 },
   }
 
-  orange.fly(land, [])
+  orange.fly(land)
   orange
 }
 
@@ -204,26 +204,27 @@ fn skimming(slope: Segment, speed: Int) -> List<Vector> {
 fn expect_a_true_bounce(land: Mountain, state: Condition, start: Vector, velocity: Vector) {
   var orange = Orange {
     ..Orange.new(land, []),
-    trail: Trail.new([], land.slopes(), start),
+    trail: Trail.new(walls_of([], land.slopes()), start),
     velocity: velocity.plus(Vector { x: 0, y: 250 }),
     peel: Peel { condition: state },
   }
 
-  orange.fly(land, [])
+  orange.fly(land)
   met = first_slopes_met(land, start, velocity)
   expect orange.hits.is_empty() == met.is_empty()
   touch = orange.hits.first() else return
-  expect met.any(slope => slope == touch.wall or fits_as_well(touch.wall, slope, start, velocity))
+  line = touch.wall.line
+  expect met.any(slope => slope == line or fits_as_well(line, slope, start, velocity))
 
   // It bounces just as it would from well out in the air, over the middle of that slope.
-  span = touch.wall.to.minus(touch.wall.from)
-  position = touch.wall.from.plus(span.scaled(1, 2)).plus(Vector { x: -span.y, y: span.x })
-  usual = Hit.new(Snapshot { tick: 0, position, velocity, condition: state }, touch.wall, none)
+  span = line.to.minus(line.from)
+  position = line.from.plus(span.scaled(1, 2)).plus(Vector { x: -span.y, y: span.x })
+  usual = Hit.new(Snapshot { tick: 0, position, velocity, condition: state }, touch.wall)
   expect (touch.speed, touch.bruises, touch.after) == (usual.speed, usual.bruises, usual.after)
 
   // Only a slope that rises out from that one, as in a hollow, can bounce it again.
   if orange.hits.get(1) is some(next) {
-    expect max(touch.wall.side(next.wall.from), touch.wall.side(next.wall.to)) > 0
+    expect max(line.side(next.wall.line.from), line.side(next.wall.line.to)) > 0
   }
 }
 

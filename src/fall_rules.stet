@@ -52,7 +52,8 @@ spec fn flies_on(start: Snapshot, hits: [Hit], count: Int, at: Snapshot) -> Bool
 // A bounce takes the orange clear of its wall, so it takes two walls to wedge it. This leaves out a
 // hit from exactly in line with the wall, which is on its tip.
 spec fn can_follow(earlier: Hit, later: Hit) -> Bool {
-  later.wall != earlier.wall or exact_side(earlier.wall, earlier.before.position) == 0
+  later.wall.line != earlier.wall.line
+    or exact_side(earlier.wall.line, earlier.before.position) == 0
 }
 
 // A tick has at most one wedge, which takes all the speed that its eighth hit left.
@@ -181,6 +182,8 @@ spec fn is_near(a: Vector, b: Vector) -> Bool {
 }
 
 spec fn is_on_a_wall(touch: Hit, boards: [Board], slopes: [Segment]) -> Bool {
-  plank = touch.board else return slopes.has(touch.wall)
-  boards.has(plank) and touch.wall == plank.line()
+  match touch.wall.surface {
+    :board(plank) => boards.has(plank) and touch.wall.line == plank.line()
+    :ground => slopes.has(touch.wall.line)
+  }
 }

@@ -61,6 +61,11 @@ pub spec fn is_part_of_step(from: Vector, to: Vector, step: Vector) -> Bool {
 // A straight line that includes both of its ends: a board, a stretch of ground or a move.
 pub data Segment { from: Vector, to: Vector }
 
+// The point that's this fraction of the way along, to the nearest whole numbers.
+pub fn Segment.point_at(self, numerator: Int, denominator: Int) -> Vector {
+  @from.plus(@to.minus(@from).scaled(numerator, denominator))
+}
+
 // Positive for a point to the left of the segment's line, negative to its right, and 0 on it. Its
 // size is in proportion to the point's distance from that line.
 pub fn Segment.side(self, point: Vector) -> Int {

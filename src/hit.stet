@@ -2,35 +2,33 @@
 // its claims cover every hit of every fall.
 part proofs/hit
 
-import ./board { Board }
 import ./condition { Condition, Split }
 import ./geometry {
   Segment, Vector, exact_side, is_nearest, is_part_of_step, keeps_its_side, meter,
 }
 import ./snapshot { Snapshot }
+import ./wall { Wall }
 
 // The least speed at which a moving orange leaves a surface, so that rounding can't turn it back
 // in.
 const lift = 5
 
-// `board` is none for the ground. `speed` is at right angles to the wall, and `after` is the
-// velocity with which the orange leaves it.
+// `speed` is at right angles to the wall, and `after` is the orange's velocity as it leaves.
 pub type Hit {
   pub readonly before: Snapshot,
-  pub readonly board: Board?,
-  pub readonly wall: Segment,
+  pub readonly wall: Wall,
   pub readonly speed: Int,
   pub readonly bruises: Int,
   pub readonly after: Vector,
 }
   claim @speed >= 0 and @bruises == @speed / bruising_speed(@before.condition)
-  claim is_head_on_speed(@speed, @before.velocity, facing(@wall, @before))
-  claim leaves_the_wall(@after, facing(@wall, @before))
-  claim suits_its_condition(@before, @speed, @after, facing(@wall, @before))
+  claim is_head_on_speed(@speed, @before.velocity, facing(@wall.line, @before))
+  claim leaves_the_wall(@after, facing(@wall.line, @before))
+  claim suits_its_condition(@before, @speed, @after, facing(@wall.line, @before))
   claim gains_no_speed(@before.velocity, @after)
 
   // The ground is only hit from its open-air side, which is its left, and never end on.
-  claim if @board is none { exact_side(@wall, @before.position) > 0 }
+  claim if @wall.surface is :ground { exact_side(@wall.line, @before.position) > 0 }
 
 // These are 15, 12 and 8 meters a second.
 pub spec fn bruising_speed(state: Condition) -> Int {
@@ -52,11 +50,11 @@ spec fn Direction.turned(self) -> Direction { Direction { x: @y, y: -@x } }
 
 // The direction out of a wall toward the orange, as long as the wall. It's at right angles to the
 // wall, unless the orange is in line with it. Then it runs back along the wall, against the orange.
-spec fn facing(wall: Segment, orange: Snapshot) -> Direction {
-  span = Direction { x: wall.to.x - wall.from.x, y: wall.to.y - wall.from.y }
+spec fn facing(line: Segment, orange: Snapshot) -> Direction {
+  span = Direction { x: line.to.x - line.from.x, y: line.to.y - line.from.y }
   left = Direction { x: -span.y, y: span.x }
-  if left.dot(orange.position) > left.dot(wall.from) { return left }
-  if left.dot(orange.position) < left.dot(wall.from) { return Direction { x: span.y, y: -span.x } }
+  if left.dot(orange.position) > left.dot(line.from) { return left }
+  if left.dot(orange.position) < left.dot(line.from) { return Direction { x: span.y, y: -span.x } }
   if span.dot(orange.velocity) > 0 { Direction { x: -span.x, y: -span.y } } else { span }
 }
 
@@ -116,12 +114,12 @@ spec fn size_of(n: Int) -> Int { max(n, -n) }
 
 pub spec fn squared(x: Int, y: Int) -> Int { x * x + y * y }
 
-pub fn Hit.new(before: Snapshot, wall: Segment, plank: Board?) -> Hit {
-  require wall.to.minus(wall.from).length() >= meter
-  proved require if plank is none { exact_side(wall, before.position) > 0 }
-  claim result.before == before and result.wall == wall and result.board == plank
+pub fn Hit.new(before: Snapshot, wall: Wall) -> Hit {
+  require wall.line.to.minus(wall.line.from).length() >= meter
+  proved require if wall.surface is :ground { exact_side(wall.line, before.position) > 0 }
+  claim result.before == before and result.wall == wall
 
-  (outward, along) = axes(wall, before.position, before.velocity)
+  (outward, along) = axes(wall.line, before.position, before.velocity)
   length = along.length()
   impact = Split {
     across: max(-before.velocity.dot(outward) / length, 0),  // A rounded move can graze a wall.
@@ -136,12 +134,12 @@ pub fn Hit.new(before: Snapshot, wall: Segment, plank: Board?) -> Hit {
 
   spec out = Direction { x: outward.x, y: outward.y }
   spec side = Direction { x: along.x, y: along.y }
-  prove facing(wall, before) == out
+  prove facing(wall.line, before) == out
   proof joined_well(out, side, length, across, rebound.along, bounce, slide, after)
   proof split_well(out, side, length, before.velocity, impact)
   proof obeys_rules(out, side, length, before, impact, across, rebound.along, after)
   bruises = before.condition.bruises_from(impact)
-  Hit { before, board: plank, wall, speed: impact.across, bruises, after }
+  Hit { before, wall, speed: impact.across, bruises, after }
 }
 
 // The orange's move in this fraction of a tick after the hit. The nearest whole numbers to a short
@@ -149,24 +147,24 @@ pub fn Hit.new(before: Snapshot, wall: Segment, plank: Board?) -> Hit {
 pub fn Hit.onward(self, numerator: Int, denominator: Int) -> Vector {
   require 0 <= numerator <= denominator, denominator > 0
   claim is_part_of_step(Vector { x: 0, y: 0 }, result, @after)
-  claim keeps_its_side(@wall, @before.position, result)
+  claim keeps_its_side(@wall.line, @before.position, result)
 
-  (outward, _) = axes(@wall, @before.position, @before.velocity)
+  (outward, _) = axes(@wall.line, @before.position, @before.velocity)
   var move = @after.scaled(numerator, denominator)
   if move.dot(outward) < 0 {
     move = @after.scaled_toward(numerator, denominator, outward)
-    proof rounded_away(facing(@wall, @before), @after, numerator, denominator, move)
+    proof rounded_away(facing(@wall.line, @before), @after, numerator, denominator, move)
   }
 
-  proof outward_keeps_side(@wall, @before, move)
+  proof outward_keeps_side(@wall.line, @before, move)
   move
 }
 
 // The directions out of a wall toward the orange, and along the wall. Both are as long as the wall.
-fn axes(wall: Segment, position: Vector, velocity: Vector) -> (Vector, Vector) {
-  span = wall.to.minus(wall.from)
+fn axes(line: Segment, position: Vector, velocity: Vector) -> (Vector, Vector) {
+  span = line.to.minus(line.from)
   left = Vector { x: -span.y, y: span.x }
-  side = wall.side(position)
+  side = line.side(position)
   if side != 0 { return (left.scaled(side.sign(), 1), span) }
 
   // The orange is in line with the wall, so it has run into the tip.

@@ -174,7 +174,7 @@ test "an orange that skims the ground into a board turns back a few centimeters 
   expect_believable(handmade[4].mountain, boards)
 
   hits = fall.trace(handmade[4].mountain, boards).hits
-  expect hits.all(touch => distance_to(touch.wall, touch.before.position) < 300.0)
+  expect hits.all(touch => distance_to(touch.wall.line, touch.before.position) < 300.0)
 }
 
 test "a short, slow move after a hit is rounded away from the wall, and not to the nearest" {
@@ -197,8 +197,8 @@ test "an orange that skims a corner of the ground turns back a few millimeters s
   )
 
   hits = fall.trace(wild_puzzles[number - 1].mountain, boards).hits
-  expect hits.any(touch => distance_to(touch.wall, touch.before.position) > 26.0)
-  expect hits.all(touch => distance_to(touch.wall, touch.before.position) < 27.0)
+  expect hits.any(touch => distance_to(touch.wall.line, touch.before.position) > 26.0)
+  expect hits.all(touch => distance_to(touch.wall.line, touch.before.position) < 27.0)
 }
 
 // A long random search found these, at corners other than the ones in game.tests.
@@ -367,8 +367,8 @@ fn expect_believable(land: Mountain, boards: [Board]) {
   walls = boards.map(piece => piece.line()) + land.slopes()
   expect_speeds_to_cover_the_distance(traced, walls)
   for touch in traced.hits {
-    if touch.board is none { expect touch.wall.side(touch.before.position) > 0 }
-    gap = distance_to(touch.wall, touch.before.position)
+    if touch.wall.surface is :ground { expect touch.wall.line.side(touch.before.position) > 0 }
+    gap = distance_to(touch.wall.line, touch.before.position)
     expect gap <= 10.0 or gap <= F64(touch.speed) * time_lost(touch, walls)
   }
 
@@ -434,7 +434,7 @@ fn distance_to(wall: Segment, point: Vector) -> F64 {
 fn time_lost(touch: Hit, walls: [Segment]) -> F64 {
   var closing = touch.speed
   for wall in walls {
-    if wall == touch.wall or distance_to(wall, touch.before.position) > 2.0 { continue }
+    if wall == touch.wall.line or distance_to(wall, touch.before.position) > 2.0 { continue }
     sideways = wall.side(wall.from.plus(touch.before.velocity)).abs()
     closing = min(closing, sideways / wall.to.minus(wall.from).length())
   }
@@ -468,7 +468,7 @@ fn expect_speeds_to_cover_the_distance(traced: Fall, walls: [Segment]) {
 // The move after this hit gains less than a unit on its wall, so the nearest whole numbers might
 // point back into it. Such a move is rounded away from the wall instead.
 fn barely_clears(touch: Hit, time_left: F64) -> Bool {
-  wall = touch.wall
+  wall = touch.wall.line
   F64(wall.side(wall.from.plus(touch.after)).abs()) * time_left < distance(wall.from, wall.to)
 }
 

@@ -58,10 +58,10 @@ fn notable_hits(boards: [Board], traced: Fall) -> List<Event> {
 
   var events = List<Event>(), touched = List<Board>()
   for hit in traced.hits {
-    is_first_touch = hit.board is some(plank) and not touched.has(plank)
+    is_first_touch = hit.wall.surface is :board(plank) and not touched.has(plank)
     if is_first_touch or hit.bruises > 0 {
       events.push(Event { at: hit.before, what: describe(hit, boards), bruises: hit.bruises })
-      if hit.board is some(plank) { touched.push(plank) }
+      if hit.wall.surface is :board(plank) { touched.push(plank) }
     }
   }
 
@@ -69,7 +69,7 @@ fn notable_hits(boards: [Board], traced: Fall) -> List<Event> {
 }
 
 fn describe(hit: Hit, boards: [Board]) -> Text {
-  surface = if hit.board is some(plank) {
+  surface = if hit.wall.surface is :board(plank) {
     "board {(boards.find(plank) else panic("the fall was traced with these boards")) + 1}"
   } else {
     "the ground"

@@ -169,9 +169,9 @@ proof fn rounded_away(
   claim out.dot(move) >= 0
 }
 
-proof fn outward_keeps_side(wall: Segment, orange: Snapshot, move: Vector) {
-  require facing(wall, orange).dot(move) >= 0
-  claim keeps_its_side(wall, orange.position, move)
+proof fn outward_keeps_side(line: Segment, orange: Snapshot, move: Vector) {
+  require facing(line, orange).dot(move) >= 0
+  claim keeps_its_side(line, orange.position, move)
 }
 
 proof fn square_grows(small: Int, large: Int) {

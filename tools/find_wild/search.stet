@@ -52,7 +52,8 @@ fn with_another_board(land: Mountain, legal: [Board], boards: [Board]) -> List<L
   traced = fall.trace(land, boards)
   path = traced.path
   moves = List.filled_by(path.size - 1, i => Segment { from: path[i], to: path[i + 1] })
-  meeting = traced.hits.first_where(hit => hit.board is not none and hit.board == boards.last())
+  meeting =
+    traced.hits.first_where(hit => hit.wall.surface is :board(plank) and plank == boards.last())
   settled = meeting?.before.path_index else 0
   legal
     .filter(plank => {
