@@ -41,13 +41,11 @@ pub type Fall {
 
   // Only gravity and these hits change the orange's speed, and only its speed moves it.
   claim @snapshots[0].hit_count == 0 and @last.hit_count == @hits.size
-  claim every i in 1..@snapshots.size { is_tick(@snapshots[i - 1], @snapshots[i], @hits) }
+  claim follows_hits(@snapshots, @hits)
 
   // Each wedge follows a tick's eighth hit, and takes the speed that this hit left.
   claim @snapshots[0].wedge_count == 0 and @last.wedge_count == @wedges.size
-  claim every i in 1..@snapshots.size {
-    fits_its_wedge(@snapshots[i - 1], @snapshots[i], @hits, @wedges)
-  }
+  claim fits_wedges(@snapshots, @hits, @wedges)
 
   // Every bruise comes from a hit or a wedge, and the fourth squashes the orange.
   claim @bruises == @hits.sum(touch => touch.bruises) + @wedges.sum(wedge => wedge.bruises)
@@ -72,23 +70,17 @@ pub fn trace(mountain: Mountain, boards: [Board]) -> Fall uses nothing {
   claim follows_zones(result.snapshots, mountain)
 
   // Every hit is on one of these boards, or on the ground.
-  claim every touch in result.hits { is_on_a_wall(touch, boards, mountain.slopes()) }
+  claim every touch in result.hits { touch.wall.is_among(boards, mountain.slopes()) }
 
   // A win is an orange whose path touches the child's reach, and that isn't squashed.
   claim (result.ending == :caught)
     == (result.bruises <= 3
       and is_reached_by(result.last.path_index, result.path, mountain.child_feet()))
 
-  // The fall ends with the first tick that leaves the orange in reach, or out of the picture.
-  claim every at in result.snapshots[..result.last.tick] {
-    is_in_picture(at) and not mountain.is_in_reach(at.position)
-  }
-
-  // It also ends with the first move that touches the reach.
+  // The fall ends with the first tick that leaves the orange in reach, or out of the picture, and
+  // with the first move that touches the reach.
+  claim stays_in_play(result.snapshots, result.path, mountain)
   claim ends_on_reaching(result.path, result.hits, mountain.child_feet())
-  claim every at in result.snapshots[..result.last.tick] {
-    not is_reached_by(at.path_index, result.path, mountain.child_feet())
-  }
 
   // Every wedge counts, unless the eighth hit has already ended the fall.
   claim result.counts_every_wedge(mountain.child_feet())
@@ -108,56 +100,30 @@ pub proof fn order_is_ignored(mountain: Mountain, some_order: [Board], other_ord
   prove some_order.sorted() == other_order.sorted()
 }
 
-// These claims are trace's, for boards that are already sorted.
+// This is apart from trace so that order_is_ignored can see that only the sorted boards matter.
 fn trace_in_order(mountain: Mountain, boards: [Board]) -> Fall {
-  claim result.path.first() == mountain.start()
-  claim follows_zones(result.snapshots, mountain)
-  claim every at in result.snapshots[..result.last.tick] {
-    is_in_picture(at) and not mountain.is_in_reach(at.position)
-  }
-
-  claim every plank in boards { stays_clear(result.path, plank.line()) }
-  claim every slope in mountain.slopes() { stays_clear(result.path, slope) }
-  claim (result.ending == :caught)
-    == (result.bruises <= 3
-      and is_reached_by(result.last.path_index, result.path, mountain.child_feet()))
-  claim every touch in result.hits { is_on_a_wall(touch, boards, mountain.slopes()) }
-  claim ends_on_reaching(result.path, result.hits, mountain.child_feet())
-  claim every at in result.snapshots[..result.last.tick] {
-    not is_reached_by(at.path_index, result.path, mountain.child_feet())
-  }
-
-  claim result.counts_every_wedge(mountain.child_feet())
-
   var orange = Orange.new(mountain, boards)
   var snapshots: List<Snapshot> = [orange.snapshot()]
   while orange.ending(mountain) is none {
-    invariant every touch in orange.hits { orange.trail.walls.has(touch.wall) }
-
+    // The path starts at the picnic, and the snapshots follow it.
+    invariant orange.trail.path.first() == mountain.start()
     invariant snapshots.last() == orange.snapshot() and follows_path(snapshots, orange.trail.path)
 
-    invariant every i in 1..snapshots.size { is_tick(snapshots[i - 1], snapshots[i], orange.hits) }
+    // Only gravity and hits change the speed, and each hit is on a board or the ground.
+    invariant follows_hits(snapshots, orange.hits)
+    invariant every touch in orange.hits { touch.wall.is_among(boards, mountain.slopes()) }
 
+    // Conditions follow the zones.
     invariant follows_zones(snapshots, mountain)
 
-    invariant orange.tick <= 2400 and shows_rest(snapshots, orange.rest)
-    invariant every i in 0..orange.tick {
-      is_in_picture(snapshots[i]) and not mountain.is_in_reach(snapshots[i].position)
-    }
+    // Eight hits in a tick make a wedge, and nothing else does.
+    invariant fits_wedges(snapshots, orange.hits, orange.wedges)
+    invariant orange.has_counted_every_wedge(snapshots, mountain.child_feet())
 
+    // The fall ends as soon as it should, and only for a reason that the snapshots show.
+    invariant stays_in_play(snapshots, orange.trail.path, mountain)
     invariant ends_on_reaching(orange.trail.path, orange.hits, mountain.child_feet())
-    invariant every i in 0..orange.tick {
-      not is_reached_by(snapshots[i].path_index, orange.trail.path, mountain.child_feet())
-    }
-
-    invariant every i in 1..snapshots.size {
-      fits_its_wedge(snapshots[i - 1], snapshots[i], orange.hits, orange.wedges)
-    }
-
-    invariant every i in 1..orange.tick { counts_its_wedge(snapshots[i - 1], snapshots[i]) }
-    invariant if orange.tick > 0 {
-      orange.has_counted_its_wedge(snapshots[orange.tick - 1], mountain.child_feet())
-    }
+    invariant orange.tick <= 2400 and shows_rest(snapshots, orange.rest)
 
     orange.pass_tick(mountain)
     snapshots.push(orange.snapshot())
@@ -227,18 +193,7 @@ fn Orange.ending(self, mountain: Mountain) -> Ending? {
 
 fn Orange.pass_tick(edit self, mountain: Mountain) {
   claim @tick == old @tick + 1 and follows_zone((old self).snapshot(), @snapshot(), mountain)
-  claim (old @hits).is_prefix_of(@hits) and is_tick((old self).snapshot(), @snapshot(), @hits)
-  claim @trail.walls == old @trail.walls
-  claim (old @trail.path).is_prefix_of(@trail.path)
-  claim every touch in @hits { (old @hits).has(touch) or @trail.walls.has(touch.wall) }
-
-  claim (old @wedges).is_prefix_of(@wedges)
-  claim fits_its_wedge((old self).snapshot(), @snapshot(), @hits, @wedges)
-  claim if not is_reached_by(old @trail.path.size - 1, old @trail.path, mountain.child_feet()) {
-    ends_on_reaching(@trail.path, @hits, mountain.child_feet())
-      and @has_counted_its_wedge((old self).snapshot(), mountain.child_feet())
-  }
-
+  claim @has_flown_a_tick_from(old self, mountain.child_feet())
   claim @rest
     == (old @rest).after_tick_at(@trail.position(), @peel.condition == old @peel.condition)
 
@@ -252,24 +207,16 @@ fn Orange.pass_tick(edit self, mountain: Mountain) {
 // Applies one tick's gravity, and moves the orange for that tick, bouncing off whatever it hits.
 fn Orange.fly(edit self, mountain: Mountain) {
   claim @tick == old @tick and @peel == old @peel and @rest == old @rest
-  claim (old @hits).is_prefix_of(@hits) and is_tick((old self).snapshot(), @snapshot(), @hits)
-  claim @trail.walls == old @trail.walls
-  claim (old @trail.path).is_prefix_of(@trail.path)
-  claim every touch in @hits { (old @hits).has(touch) or @trail.walls.has(touch.wall) }
-
-  claim (old @wedges).is_prefix_of(@wedges)
-  claim fits_its_wedge((old self).snapshot(), @snapshot(), @hits, @wedges)
-  claim if not is_reached_by(old @trail.path.size - 1, old @trail.path, mountain.child_feet()) {
-    ends_on_reaching(@trail.path, @hits, mountain.child_feet())
-      and @has_counted_its_wedge((old self).snapshot(), mountain.child_feet())
-  }
+  claim @has_flown_a_tick_from(old self, mountain.child_feet())
 
   spec start = @snapshot()
   @velocity.y -= gravity
   earlier_hits = @hits.size
   var time_left = whole, step = @velocity
   for count in 0..max_hits_per_tick {
+    // The next step is what's left of this tick, and leads away from any wall that was just hit.
     invariant 0 <= time_left <= whole and @hits.size == start.hit_count + count
+    invariant is_part_of_step(Vector { x: 0, y: 0 }, step, @velocity)
     invariant if count == 0 {
       step == @velocity and @trail.path == old @trail.path
     } else {
@@ -278,15 +225,17 @@ fn Orange.fly(edit self, mountain: Mountain) {
         and keeps_its_side(latest.wall.line, latest.before.position, step)
     }
 
-    invariant is_part_of_step(Vector { x: 0, y: 0 }, step, @velocity)
+    // One wall alone can't wedge the orange.
     invariant every i in start.hit_count + 1..@hits.size { can_follow(@hits[i - 1], @hits[i]) }
 
+    // Only gravity and hits change the speed.
     invariant flies_on(start, @hits, @hits.size, @snapshot())
     invariant every i in start.hit_count..@hits.size {
       at = @hits[i].before
       at.tick == @tick and at.condition == @peel.condition and flies_on(start, @hits, i, at)
     }
 
+    // It doesn't fly on once it has touched the child's reach.
     invariant if not is_reached_by(start.path_index, old @trail.path, mountain.child_feet()) {
       not is_reached_by(@trail.path.size - 1, @trail.path, mountain.child_feet())
     }

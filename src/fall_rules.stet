@@ -9,6 +9,29 @@ spec fn follows_path(snapshots: [Snapshot], path: [Vector]) -> Bool {
     and every i in 1..snapshots.size { snapshots[i - 1].path_index <= snapshots[i].path_index }
 }
 
+// All that one tick's flight does to the orange.
+spec fn Orange.has_flown_a_tick_from(self, earlier: Orange, feet: Vector) -> Bool {
+  (start, end) = (earlier.snapshot(), @snapshot())
+  keeps_its_past = @trail.walls == earlier.trail.walls
+    and earlier.trail.path.is_prefix_of(@trail.path)
+    and earlier.hits.is_prefix_of(@hits)
+    and earlier.wedges.is_prefix_of(@wedges)
+  hits_only_walls = every touch in @hits { earlier.hits.has(touch) or @trail.walls.has(touch.wall) }
+  ends_in_time = if not is_reached_by(start.path_index, earlier.trail.path, feet) {
+    ends_on_reaching(@trail.path, @hits, feet) and @has_counted_its_wedge(start, feet)
+  }
+
+  keeps_its_past
+    and hits_only_walls
+    and is_tick(start, end, @hits)
+    and fits_its_wedge(start, end, @hits, @wedges)
+    and ends_in_time
+}
+
+spec fn follows_hits(snapshots: [Snapshot], hits: [Hit]) -> Bool {
+  every i in 1..snapshots.size { is_tick(snapshots[i - 1], snapshots[i], hits) }
+}
+
 spec fn is_tick(start: Snapshot, end: Snapshot, hits: [Hit]) -> Bool {
   count = end.hit_count - start.hit_count
   if not (0 <= count <= 8 and end.hit_count <= hits.size) { return false }
@@ -56,6 +79,10 @@ spec fn can_follow(earlier: Hit, later: Hit) -> Bool {
     or exact_side(earlier.wall.line, earlier.before.position) == 0
 }
 
+spec fn fits_wedges(snapshots: [Snapshot], hits: [Hit], wedges: [Wedge]) -> Bool {
+  every i in 1..snapshots.size { fits_its_wedge(snapshots[i - 1], snapshots[i], hits, wedges) }
+}
+
 // A tick has at most one wedge, which takes all the speed that its eighth hit left.
 spec fn fits_its_wedge(start: Snapshot, end: Snapshot, hits: [Hit], wedges: [Wedge]) -> Bool {
   if end.wedge_count == start.wedge_count { return true }
@@ -94,6 +121,12 @@ spec fn counts_its_wedge_unless_over(
 spec fn Orange.has_counted_its_wedge(self, start: Snapshot, feet: Vector) -> Bool {
   is_reached = is_reached_by(@trail.path.size - 1, @trail.path, feet)
   counts_its_wedge_unless_over(start, @snapshot(), @wedges, @bruises, is_reached)
+}
+
+spec fn Orange.has_counted_every_wedge(self, snapshots: [Snapshot], feet: Vector) -> Bool {
+  start = snapshots.get(@tick - 1) else return @wedges.is_empty()
+  @has_counted_its_wedge(start, feet)
+    and every i in 1..@tick { counts_its_wedge(snapshots[i - 1], snapshots[i]) }
 }
 
 spec fn Fall.counts_every_wedge(self, feet: Vector) -> Bool {
@@ -138,6 +171,15 @@ spec fn is_reached_by(index: Int, path: [Vector], feet: Vector) -> Bool {
   }
 }
 
+// Until the last tick, the orange is in the picture, and neither it nor its path has been in reach.
+spec fn stays_in_play(snapshots: [Snapshot], path: [Vector], mountain: Mountain) -> Bool {
+  every i in 0..snapshots.size - 1 {
+    is_in_picture(snapshots[i])
+      and not mountain.is_in_reach(snapshots[i].position)
+      and not is_reached_by(snapshots[i].path_index, path, mountain.child_feet())
+  }
+}
+
 // Only the last move may touch the reach, and then only the hit that ends that move may follow it.
 spec fn ends_on_reaching(path: [Vector], hits: [Hit], feet: Vector) -> Bool {
   not is_reached_by(path.size - 2, path, feet)
@@ -179,11 +221,4 @@ spec fn shows_start_of(snapshots: [Snapshot], stay: Stay) -> Bool {
 
 spec fn is_near(a: Vector, b: Vector) -> Bool {
   -500 <= a.x - b.x <= 500 and -500 <= a.y - b.y <= 500
-}
-
-spec fn is_on_a_wall(touch: Hit, boards: [Board], slopes: [Segment]) -> Bool {
-  match touch.wall.surface {
-    :board(plank) => boards.has(plank) and touch.wall.line == plank.line()
-    :ground => slopes.has(touch.wall.line)
-  }
 }

@@ -9,8 +9,17 @@ pub data Wall { line: Segment, surface: Surface }
 
 // The boards come first, since a tie between two walls goes to the earlier one.
 pub fn walls_of(boards: [Board], slopes: [Segment]) -> List<Wall> {
+  claim every wall in result { wall.is_among(boards, slopes) }
+
   boards.map(plank => Wall { line: plank.line(), surface: :board(plank) })
     + slopes.map(slope => Wall { line: slope, surface: :ground })
+}
+
+pub spec fn Wall.is_among(self, boards: [Board], slopes: [Segment]) -> Bool {
+  match @surface {
+    :board(plank) => boards.has(plank) and @line == plank.line()
+    :ground => slopes.has(@line)
+  }
 }
 
 pub fn Wall.can_be_hit_from(self, point: Vector) -> Bool {
