@@ -27,6 +27,8 @@ pub data Board { column: Column, row: Row, angle: Angle }
 
 Board is Ordered
 
+pub fn Board.new(column: Column, row: Row, angle: Angle) -> Board { Board { column, row, angle } }
+
 // Three meters times the sines of 0, 5, 10 and so on up to 90 degrees.
 const half_rises = [
   0, 2615, 5209, 7765, 10_261, 12_679, 15_000, 17_207, 19_284, 21_213, 22_981, 24_575, 25_981,

@@ -5,7 +5,7 @@ test "any board can be typed" (plank: Board, number: Int) {
 }
 
 test "-90 is another way to type an upright board" {
-  expect parse("board 7 14 -90") == :add_board(Board { column: 7, row: 14, angle: 90 })
+  expect parse("board 7 14 -90") == :add_board(Board(7, 14, 90))
   expect parse("move 1 7 14 -90") == parse("move 1 7 14 90")
 }
 

@@ -2,8 +2,6 @@ import ./condition { Condition }
 import ./puzzles { puzzles }
 import ./samples { cliff, corner, hillside }
 
-fn plank(column: Int, row: Int, angle: Int) -> Board { Board { column, row, angle } }
-
 // How far the orange rises above its first hit afterward, in centimeters.
 fn first_bounce(fall: Fall) -> Int {
   hit = fall.hits[0].before
@@ -25,7 +23,7 @@ test "from four and a half meters, a frozen orange bounces over two, and the oth
 
 test "a wet orange sticks to a board of up to 45 degrees, and slides off a steeper one" {
   angle = -5 * each(0..=12)
-  fall = trace(cliff(:forest, 5), [plank(6, 4, angle)])
+  fall = trace(cliff(:forest, 5), [Board(6, 4, angle)])
   expect fall.ending == :stopped
   expect (fall.last.position.y > 6 * meter) == (angle >= -45)
 }
@@ -62,7 +60,7 @@ test "the orange survives three bruises, and the fourth squashes it at once" {
   survivor = trace(Mountain { ..cliff(:desert, 19), child_column: 12 }, [])
   expect (survivor.ending, survivor.bruises) == (:caught, 3)
 
-  victim = trace(cliff(:desert, 19), [plank(6, 16, -15)])
+  victim = trace(cliff(:desert, 19), [Board(6, 16, -15)])
   expect (victim.ending, victim.bruises) == (:squashed, 4)
   expect victim.hits.last()?.before.position == victim.last.position
 }
@@ -74,14 +72,14 @@ test "an orange can be lost over the far side" {
 }
 
 test "where the orange hits two boards at once, their order doesn't matter" {
-  crossed = [plank(6, 4, 30), plank(6, 4, -30)]
+  crossed = [Board(6, 4, 30), Board(6, 4, -30)]
   expect trace(cliff(:snow, 5), crossed) == trace(cliff(:snow, 5), crossed.reversed())
 }
 
 test "an orange settles between two boards, unless it's frozen and they're nearly level" {
   zone = each(condition.Zone.all)
   steepness = each(15, 45, 75)
-  fall = trace(cliff(zone, 6), [plank(6, 4, -steepness), plank(7, 4, steepness)])
+  fall = trace(cliff(zone, 6), [Board(6, 4, -steepness), Board(7, 4, steepness)])
   bounces_out = zone == :snow and steepness == 15
   expect fall.ending == :stopped
   expect (fall.last.position.y < 6 * meter) == bounces_out
@@ -89,7 +87,7 @@ test "an orange settles between two boards, unless it's frozen and they're nearl
 
 test "a frozen orange that bounces straight up and down settles" {
   ground = [corner(0, 20, :snow), corner(4, 20, :snow), corner(4, 17, :snow), corner(72, 1, :snow)]
-  fall = trace(Mountain { ..hillside(), ground }, [plank(5, 20, 75), plank(5, 17, 0)])
+  fall = trace(Mountain { ..hillside(), ground }, [Board(5, 20, 75), Board(5, 17, 0)])
   expect fall.ending == :stopped
 }
 
@@ -101,7 +99,7 @@ test "an orange that rocks across the border of two zones stops" {
     corner(7, 1, :snow),
     corner(72, 1, :snow),
   ]
-  fall = trace(Mountain { ..hillside(), ground }, [plank(5, 4, -15), plank(8, 4, 15)])
+  fall = trace(Mountain { ..hillside(), ground }, [Board(5, 4, -15), Board(8, 4, 15)])
   expect fall.ending == :stopped and (fall.last.position.x - 7 * meter).abs() < meter / 100
 }
 

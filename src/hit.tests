@@ -5,7 +5,7 @@ fn vector(x: Int, y: Int) -> Vector { Vector { x, y } }
 // The wall counts as a board, since only a board can be hit from either side, or on a tip.
 fn hit_by(state: Condition, position: Vector, velocity: Vector, line: Segment) -> Hit {
   before = Snapshot { tick: 1, position, velocity, condition: state }
-  Hit.new(before, Wall { line, surface: :board(Board { column: 0, row: 0, angle: 0 }) })
+  Hit.new(before, Wall { line, surface: :board(Board(0, 0, 0)) })
 }
 
 // Either way round, since a board has no front or back.

@@ -12,8 +12,6 @@ import ./report
 import ./snapshot { Snapshot }
 import ./wild { wild_puzzles }
 
-fn plank(column: Int, row: Int, angle: Int) -> Board { Board { column, row, angle } }
-
 type Which = Int where 0 <= it < 300
 
 fn one_of_each_kind(which: Which) -> List<Mountain> {
@@ -35,7 +33,7 @@ fn layout(land: Mountain, choices: [Choice]) -> List<Board> {
     near = snapshots[Int(choice.when) % snapshots.size].position
     column = board.Column.of(board.column_of(near) + choice.across) else continue
     row = board.Row.of(board.row_of(near) + choice.up) else continue
-    candidate = plank(column, row, 5 * choice.notch)
+    candidate = Board(column, row, 5 * choice.notch)
     if land.obstacle_to(candidate) is none { boards.push(candidate) }
   }
 
@@ -111,7 +109,7 @@ test "a fall beside a steep cliff is drawn within a row of where it was" {
   for column in 32..56 {
     for row in 1..12 {
       for angle in [-45, 0, 45, 90] {
-        piece = plank(column, row, angle)
+        piece = Board(column, row, angle)
         if land.obstacle_to(piece) is none { expect_drawn_in_place(land, [piece]) }
       }
     }
@@ -139,29 +137,29 @@ fn expect_drawn_in_place(land: Mountain, boards: [Board]) {
 }
 
 test "an orange that's wedged between a board and a cliff shows no speed" {
-  boards = [plank(40, 11, 75), plank(15, 16, -45)]
+  boards = [Board(40, 11, 75), Board(15, 16, -45)]
   expect_believable(handmade[1].mountain, boards)
   expect fall.trace(handmade[1].mountain, boards).last.velocity == Vector { x: 0, y: 0 }
 }
 
 test "an orange in a narrow crack doesn't gather speed while it lies there" {
-  expect_believable(handmade[3].mountain, [plank(40, 3, -45), plank(46, 4, 90)])
+  expect_believable(handmade[3].mountain, [Board(40, 3, -45), Board(46, 4, 90)])
 }
 
 test "an orange that lands on an open slope as a tick ends rolls on" {
-  boards = [plank(24, 15, -30), plank(45, 4, 15)]
+  boards = [Board(24, 15, -30), Board(45, 4, 15)]
   expect fall.trace(handmade[5].mountain, boards).ending == :caught
   expect_believable(handmade[5].mountain, boards)
 }
 
 test "an orange that grazes a cliff at 20 m/s isn't wedged on its face" {
-  boards = [plank(44, 10, 75), plank(44, 10, -75)]
+  boards = [Board(44, 10, 75), Board(44, 10, -75)]
   expect fall.trace(handmade[1].mountain, boards).snapshots[121].velocity.y < -9000
   expect_believable(handmade[1].mountain, boards)
 }
 
 test "an orange that lies on the border of two zones, turning wet and warm by turns, stops" {
-  boards = [plank(30, 11, -45), plank(18, 14, -60), plank(21, 14, 60)]
+  boards = [Board(30, 11, -45), Board(18, 14, -60), Board(21, 14, 60)]
   expect_believable(handmade[4].mountain, boards)
 
   traced = fall.trace(handmade[4].mountain, boards)
@@ -170,7 +168,7 @@ test "an orange that lies on the border of two zones, turning wet and warm by tu
 }
 
 test "an orange that skims the ground into a board turns back a few centimeters short of it" {
-  boards = [plank(31, 11, -30), plank(29, 10, 15), plank(13, 16, 60)]
+  boards = [Board(31, 11, -30), Board(29, 10, 15), Board(13, 16, 60)]
   expect_believable(handmade[4].mountain, boards)
 
   hits = fall.trace(handmade[4].mountain, boards).hits
@@ -179,7 +177,7 @@ test "an orange that skims the ground into a board turns back a few centimeters 
 
 test "a short, slow move after a hit is rounded away from the wall, and not to the nearest" {
   land = wild_puzzles[4].mountain
-  boards = [plank(4, 20, 0), plank(4, 20, 0), plank(28, 14, 15)]
+  boards = [Board(4, 20, 0), Board(4, 20, 0), Board(28, 14, 15)]
   expect_believable(land, boards)
 
   // It's about 7.9 across and 2.3 up, and 8 and 2 would go into a board that rises at 15 degrees.
@@ -192,8 +190,8 @@ test "a short, slow move after a hit is rounded away from the wall, and not to t
 // them. Old falls have to stay as they are.
 test "an orange that skims a corner of the ground turns back a few millimeters short of it" {
   (number, boards) = each(
-    (251, [plank(11, 12, 0), plank(8, 11, -15), plank(8, 17, -75)]),
-    (146, [plank(42, 8, -25), plank(38, 10, -40), plank(15, 13, -70)]),
+    (251, [Board(11, 12, 0), Board(8, 11, -15), Board(8, 17, -75)]),
+    (146, [Board(42, 8, -25), Board(38, 10, -40), Board(15, 13, -70)]),
   )
 
   hits = fall.trace(wild_puzzles[number - 1].mountain, boards).hits
@@ -204,13 +202,13 @@ test "an orange that skims a corner of the ground turns back a few millimeters s
 // A long random search found these, at corners other than the ones in game.tests.
 test "an orange that meets the very top of a corner has a believable fall" {
   (number, boards) = each(
-    (219, [plank(32, 8, 60), plank(19, 11, -50), plank(17, 9, 45)]),
-    (227, [plank(10, 13, -75), plank(8, 17, -15), plank(17, 12, 35)]),
-    (243, [plank(6, 19, -35), plank(17, 13, 50), plank(18, 14, 80)]),
-    (244, [plank(39, 6, -60), plank(8, 15, 50), plank(28, 11, 80)]),
-    (249, [plank(25, 13, 30), plank(8, 17, 0), plank(7, 19, 20)]),
-    (275, [plank(7, 16, -50), plank(27, 11, -50), plank(18, 16, 40)]),
-    (296, [plank(5, 17, -25), plank(33, 13, -60), plank(21, 14, 80)]),
+    (219, [Board(32, 8, 60), Board(19, 11, -50), Board(17, 9, 45)]),
+    (227, [Board(10, 13, -75), Board(8, 17, -15), Board(17, 12, 35)]),
+    (243, [Board(6, 19, -35), Board(17, 13, 50), Board(18, 14, 80)]),
+    (244, [Board(39, 6, -60), Board(8, 15, 50), Board(28, 11, 80)]),
+    (249, [Board(25, 13, 30), Board(8, 17, 0), Board(7, 19, 20)]),
+    (275, [Board(7, 16, -50), Board(27, 11, -50), Board(18, 16, 40)]),
+    (296, [Board(5, 17, -25), Board(33, 13, -60), Board(21, 14, 80)]),
   )
 
   expect_believable(wild_puzzles[number - 1].mountain, boards)
@@ -218,8 +216,8 @@ test "an orange that meets the very top of a corner has a believable fall" {
 
 test "a frozen orange that creeps down a gentle slope is lost after two minutes" {
   boards = each(
-    [plank(2, 18, -45), plank(3, 20, -15), plank(49, 3, 30)],
-    [plank(2, 16, 45), plank(6, 19, -25), plank(49, 3, -35)],
+    [Board(2, 18, -45), Board(3, 20, -15), Board(49, 3, 30)],
+    [Board(2, 16, 45), Board(6, 19, -25), Board(49, 3, -35)],
   )
 
   traced = fall.trace(wild_puzzles[264].mountain, boards)
@@ -241,7 +239,7 @@ test "boards at multiples of 15 degrees give the falls that they always have" {
     for i, hinted in puzzle.solution {
       for notch in -5..=6 {
         var boards = copy puzzle.solution
-        boards[i] = plank(hinted.column, hinted.row, 15 * notch)
+        boards[i] = Board(hinted.column, hinted.row, 15 * notch)
         if land.obstacle_to(boards[i]) is not none { continue }
         traced = fall.trace(land, boards)
         falls.add((report.story(land, boards, traced) + report.ticks(traced)).join("\n"))
@@ -316,7 +314,7 @@ test "whichever board meets the ground, the report accounts for every bruise" {
     surface = land.height_at(column * meter) / (2 * meter)
     for row in surface - 1..=surface + 1 {
       for notch in -17..=18 {
-        piece = plank(column, row, 5 * notch)
+        piece = Board(column, row, 5 * notch)
         if land.obstacle_to(piece) is not none { continue }
         expect_bruises_to_add_up(land, [piece], fall.trace(land, [piece]))
       }

@@ -43,10 +43,10 @@ test "a move that only grazes the edge of the reach comes in reach, and one a un
 }
 
 test "a board can't be wholly underground or through the picnic" {
-  expect hillside().obstacle_to(Board { column: 60, row: 0, angle: 0 }) == :underground
-  expect hillside().obstacle_to(Board { column: 60, row: 0, angle: 45 }) is none
-  expect hillside().obstacle_to(Board { column: 4, row: 12, angle: 90 }) == :picnic
-  expect hillside().obstacle_to(Board { column: 5, row: 12, angle: 90 }) is none
+  expect hillside().obstacle_to(Board(60, 0, 0)) == :underground
+  expect hillside().obstacle_to(Board(60, 0, 45)) is none
+  expect hillside().obstacle_to(Board(4, 12, 90)) == :picnic
+  expect hillside().obstacle_to(Board(5, 12, 90)) is none
 }
 
 test "a buried board is refused even if its tip just touches the surface" {

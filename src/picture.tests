@@ -2,7 +2,7 @@ import ./puzzles { handmade }
 import ./samples { cliff, hillside }
 
 test "a fall is drawn with its conditions, its bruises and the boards" {
-  boards = [Board { column: 7, row: 10, angle: -15 }, Board { column: 50, row: 2, angle: 30 }]
+  boards = [Board(7, 10, -15), Board(50, 2, 30)]
   expect draw(hillside(), boards, fall.trace(hillside(), boards))[8..].join("\n") == `
     13 |
     12 |\_/ **
@@ -26,7 +26,7 @@ test "a fall is drawn with its conditions, its bruises and the boards" {
 
 test "an orange at the foot of a steep cliff is drawn there, and not halfway up" {
   canyon = handmade[1].mountain
-  boards = [Board { column: 50, row: 10, angle: 45 }, Board { column: 42, row: 1, angle: 15 }]
+  boards = [Board(50, 10, 45), Board(42, 1, 15)]
   traced = fall.trace(canyon, boards)
   expect (column_of(traced.last.position), row_of(traced.last.position)) == (40, 1)
 
@@ -36,11 +36,7 @@ test "an orange at the foot of a steep cliff is drawn there, and not halfway up"
 
 test "a wedge's bruise shows where it happened, once the orange has rolled away" {
   oasis = handmade[4].mountain
-  boards = [
-    Board { column: 26, row: 11, angle: -75 },
-    Board { column: 27, row: 12, angle: 60 },
-    Board { column: 21, row: 12, angle: -15 },
-  ]
+  boards = [Board(26, 11, -75), Board(27, 12, 60), Board(21, 12, -15)]
 
   // It's wedged at column 22, row 12.
   expect draw(oasis, boards, fall.trace(oasis, boards)).has(`12 |############^^^^^^"""3X__*\2`)

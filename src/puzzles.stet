@@ -41,8 +41,6 @@ fn Puzzle.hints_a_lone_winner(self) -> Bool {
 
 fn corner(column: Int, row: Int, zone: Zone) -> Corner { Corner { column, row, zone } }
 
-fn plank(column: Int, row: Int, angle: Int) -> Board { Board { column, row, angle } }
-
 const snowdrift = Puzzle {
   mountain: Mountain {
     name: "Snowdrift",
@@ -64,7 +62,7 @@ const snowdrift = Puzzle {
     max_boards: 1,
   },
   story: "A hollow lies below the picnic. A frozen orange could bounce right over it.",
-  solution: [plank(8, 13, -30)],
+  solution: [Board(8, 13, -30)],
 }
 
 const canyon = Puzzle {
@@ -86,7 +84,7 @@ const canyon = Puzzle {
     max_boards: 2,
   },
   story: "The child is on the canyon floor, and the orange is in far too much of a hurry.",
-  solution: [plank(26, 13, 15), plank(37, 14, 15)],
+  solution: [Board(26, 13, 15), Board(37, 14, 15)],
 }
 
 const long_wood = Puzzle {
@@ -108,7 +106,7 @@ const long_wood = Puzzle {
     max_boards: 2,
   },
   story: "The frost wears off among these trees, and a wet orange sticks where it lands.",
-  solution: [plank(5, 18, -45), plank(42, 12, -75)],
+  solution: [Board(5, 18, -45), Board(42, 12, -75)],
 }
 
 const ravine = Puzzle {
@@ -133,7 +131,7 @@ const ravine = Puzzle {
     max_boards: 2,
   },
   story: "A warm orange will roll a long way, but it won't roll on thin air.",
-  solution: [plank(37, 8, 0), plank(43, 8, 0)],
+  solution: [Board(37, 8, 0), Board(43, 8, 0)],
 }
 
 const oasis = Puzzle {
@@ -158,7 +156,7 @@ const oasis = Puzzle {
     max_boards: 3,
   },
   story: "A dune, and then a second forest. Both are good places to lose an orange.",
-  solution: [plank(8, 15, -60), plank(24, 11, 15), plank(41, 11, -30)],
+  solution: [Board(8, 15, -60), Board(24, 11, 15), Board(41, 11, -30)],
 }
 
 const giants_stair = Puzzle {
@@ -183,5 +181,5 @@ const giants_stair = Puzzle {
     max_boards: 3,
   },
   story: "First a flat forest, and then a long way down for a soft, warm orange.",
-  solution: [plank(6, 19, -15), plank(11, 18, -30), plank(45, 9, -15)],
+  solution: [Board(6, 19, -15), Board(11, 18, -30), Board(45, 9, -15)],
 }

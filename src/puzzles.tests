@@ -10,7 +10,7 @@ test "each mountain is lost with no boards, and won by its solution but not by p
 test "each mountain can be won without a bruise" {
   puzzle = each(puzzles)
   boards: List<Board> = if puzzle == giants_stair {
-    [plank(7, 18, -45), plank(7, 18, -15), plank(39, 12, -15)]
+    [Board(7, 18, -45), Board(7, 18, -15), Board(39, 12, -15)]
   } else {
     puzzle.solution
   }

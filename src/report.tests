@@ -6,7 +6,7 @@ fn told(mountain: Mountain, boards: [Board]) -> List<Text> {
 }
 
 test "a story has the boards by the player's numbers, the bruises and the conditions, in order" {
-  boards = [Board { column: 50, row: 2, angle: 30 }, Board { column: 7, row: 10, angle: -15 }]
+  boards = [Board(50, 2, 30), Board(7, 10, -15)]
   expect told(hillside(), boards) == [
     "  0.00 s  column 4, row 12   slips from the picnic, frozen",
     "  0.80 s  column 6, row 10   hits board 2 at 7 m/s",
@@ -19,14 +19,12 @@ test "a story has the boards by the player's numbers, the bruises and the condit
 }
 
 test "a squashed orange" {
-  expect told(cliff(:desert, 19), [Board { column: 6, row: 16, angle: -15 }])[2..] == [
+  expect told(cliff(:desert, 19), [Board(6, 16, -15)])[2..] == [
     "  4.00 s  column 22, row 1   hits the ground at 24 m/s: 3 bruises",
     "Bruises: 4. Condition: warm. Landing place: column 22, row 1, in the desert.",
     "The orange is squashed. The child is still waiting.",
   ]
 }
-
-fn plank(column: Int, row: Int, angle: Int) -> Board { Board { column, row, angle } }
 
 fn wedge_line_count(mountain: Mountain, boards: [Board]) -> Int {
   told(mountain, boards).count(line => line.contains("is wedged"))
@@ -34,17 +32,17 @@ fn wedge_line_count(mountain: Mountain, boards: [Board]) -> Int {
 
 test "a wedge at exactly 1 m/s gets a line, and one from just under it doesn't" {
   oasis = handmade[4].mountain
-  exactly = [plank(16, 17, 75), plank(20, 13, -60)]
+  exactly = [Board(16, 17, 75), Board(20, 13, -60)]
   expect fall.trace(oasis, exactly).wedges.any(wedge => wedge.speed == 500)
   expect wedge_line_count(oasis, exactly) == 1
 
-  just_under = [plank(29, 11, 45), plank(27, 9, 75), plank(28, 11, 90)]
+  just_under = [Board(29, 11, 45), Board(27, 9, 75), Board(28, 11, 90)]
   expect fall.trace(oasis, just_under).wedges.any(wedge => wedge.speed == 499)
   expect wedge_line_count(oasis, just_under) == 0
 }
 
 test "an orange that's wedged, rolls on and is wedged again gets two lines" {
-  boards = [plank(28, 10, 30), plank(33, 11, 15), plank(34, 11, 0)]
+  boards = [Board(28, 10, 30), Board(33, 11, 15), Board(34, 11, 0)]
   expect wedge_line_count(handmade[4].mountain, boards) == 2
 }
 
@@ -84,7 +82,7 @@ test "an orange that's still going after two minutes" {
   ]
 
   land = Mountain { ..hillside(), ground }
-  boards = [Board { column: 14, row: 15, angle: 0 }]
+  boards = [Board(14, 15, 0)]
   expect fall.trace(land, boards).last.tick == 120 * ticks_per_second
   expect told(land, boards).last()
     == "The orange is still going after two minutes, and the child goes home."

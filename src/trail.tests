@@ -5,7 +5,7 @@ fn at(x: Int, y: Int) -> Vector { Vector { x, y } }
 
 // A trail only asks whether a wall is a board, so any board will do.
 fn board_between(from: Vector, to: Vector) -> Wall {
-  Wall { line: Segment { from, to }, surface: :board(Board { column: 0, row: 0, angle: 0 }) }
+  Wall { line: Segment { from, to }, surface: :board(Board(0, 0, 0)) }
 }
 
 fn shelf(height: Int) -> Wall { board_between(at(-1000, height), at(1000, height)) }
