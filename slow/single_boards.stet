@@ -5,6 +5,7 @@ import parallel
 import /src/attempt { Attempt }
 import /src/board { Board }
 import /src/mountain { Mountain }
+import /src/sweep { every_board }
 import /src/wild { wild_puzzles }
 
 // `refused` are the boards that can't be set because they would win alone.
@@ -12,19 +13,14 @@ data Tally { wins: Int = 0, refused: List<Board> = [] }
 
 fn try_every_board(land: Mountain) -> Tally {
   var tally = Tally {}, attempt = Attempt.new(land)
-  for column in 0..72 {
-    for row in 0..22 {
-      for notch in -17..=18 {
-        plank = Board { column, row, angle: 5 * notch }
-        attempt.clear()
-        attempt.add(plank) catch refusal {
-          if refusal is :wins_alone { tally.refused.push(plank) }
-          continue
-        }
-
-        if attempt.drop_orange().ending == :caught { tally.wins += 1 }
-      }
+  for plank in every_board() {
+    attempt.clear()
+    attempt.add(plank) catch refusal {
+      if refusal is :wins_alone { tally.refused.push(plank) }
+      continue
     }
+
+    if attempt.drop_orange().ending == :caught { tally.wins += 1 }
   }
 
   tally

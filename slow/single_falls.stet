@@ -2,10 +2,10 @@
 // fails, mend the code and not the checksum. It takes about ten minutes of processor time:
 //   stet build slow/single_falls.stet && tmp/single_falls
 import parallel
-import /src/board { Board }
 import /src/fall { Fall }
 import /src/mountain { Mountain }
 import /src/puzzles { puzzles }
+import /src/sweep { every_board }
 
 const pinned = 1_672_395_683_387_407_069
 
@@ -33,14 +33,9 @@ fn checksum_of(traced: Fall) -> Int {
 
 fn checksum_of_every_board(land: Mountain) -> Int {
   var checksum = 0
-  for column in 0..72 {
-    for row in 0..22 {
-      for notch in -17..=18 {
-        plank = Board { column, row, angle: 5 * notch }
-        if land.obstacle_to(plank) is not none { continue }
-        checksum = folded(checksum, [checksum_of(fall.trace(land, [plank]))])
-      }
-    }
+  for plank in every_board() {
+    if land.obstacle_to(plank) is not none { continue }
+    checksum = folded(checksum, [checksum_of(fall.trace(land, [plank]))])
   }
 
   checksum

@@ -10,6 +10,7 @@ import ./picture
 import ./puzzles { handmade, puzzles }
 import ./report
 import ./snapshot { Snapshot }
+import ./sweep { every_angle }
 import ./wild { wild_puzzles }
 
 type Which = Int where 0 <= it < 300
@@ -313,8 +314,8 @@ test "whichever board meets the ground, the report accounts for every bruise" {
   for column in 5..72 {
     surface = land.height_at(column * meter) / (2 * meter)
     for row in surface - 1..=surface + 1 {
-      for notch in -17..=18 {
-        piece = Board(column, row, 5 * notch)
+      for angle in every_angle {
+        piece = Board(column, row, angle)
         if land.obstacle_to(piece) is not none { continue }
         expect_bruises_to_add_up(land, [piece], fall.trace(land, [piece]))
       }

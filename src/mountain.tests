@@ -1,5 +1,6 @@
 import ./puzzles { handmade }
 import ./samples { hillside }
+import ./sweep { every_board }
 import ./wild { wild_puzzles }
 
 test "the ground's height follows its slopes and cliffs" {
@@ -117,13 +118,8 @@ const sampled = handmade + List.filled_by(12, i => wild_puzzles[25 * i])
 
 test "every board is refused as underground exactly if none of it shows" {
   land = each(sampled).mountain
-  for column in 0..columns {
-    for row in 0..rows {
-      for notch in -17..=18 {
-        plank = Board { column, row, angle: 5 * notch }
-        expect (land.obstacle_to(plank) == :underground) == not shows(land, plank.line())
-      }
-    }
+  for plank in every_board() {
+    expect (land.obstacle_to(plank) == :underground) == not shows(land, plank.line())
   }
 }
 
@@ -135,14 +131,7 @@ test "no board that's allowed comes within a millimeter of where the orange star
     Segment { from: start.plus(Vector { x: 0, y: -10 }), to: start.plus(Vector { x: 0, y: 10 }) },
   ]
 
-  for column in 0..9 {
-    for row in 0..rows {
-      for notch in -17..=18 {
-        plank = Board { column, row, angle: 5 * notch }
-        if cross.any(arm => arm.touches(plank.line())) {
-          expect land.obstacle_to(plank) is not none
-        }
-      }
-    }
+  for plank in every_board() {
+    if cross.any(arm => arm.touches(plank.line())) { expect land.obstacle_to(plank) is not none }
   }
 }

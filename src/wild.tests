@@ -6,6 +6,7 @@ import ./fall
 import ./geometry { Segment, Vector, meter }
 import ./looks { expect_a_whole_child, expect_to_look_like_a_mountain, zone_order }
 import ./picture
+import ./sweep { every_angle, every_board }
 
 test "the three hundreds allow one, two and three boards" {
   expect wild_puzzles.map(puzzle => puzzle.mountain.name)
@@ -122,8 +123,8 @@ fn boards_in_the_way(land: Mountain) -> Set<Board> {
     (low, high) = (min(move.from.y, move.to.y) / meter / 2, max(move.from.y, move.to.y) / meter / 2)
     for column in max(left - 3, 0)..min(right + 4, 72) {
       for row in max(low - 2, 0)..min(high + 3, 22) {
-        for notch in -17..=18 {
-          plank = Board { column, row, angle: 5 * notch }
+        for angle in every_angle {
+          plank = Board(column, row, angle)
           if may_meet(plank.line(), move) { boards.add(plank) }
         }
       }
@@ -138,14 +139,9 @@ test "a board that isn't in the way leaves the fall as it is with no boards" {
   land = wild_puzzles[each(100, 203)].mountain
   bare = fall.trace(land, [])
   in_the_way = boards_in_the_way(land)
-  for column in 0..72 {
-    for row in 0..22 {
-      for notch in -17..=18 {
-        plank = Board { column, row, angle: 5 * notch }
-        if in_the_way.has(plank) or land.obstacle_to(plank) is not none { continue }
-        expect fall.trace(land, [plank]) == bare
-      }
-    }
+  for plank in every_board() {
+    if in_the_way.has(plank) or land.obstacle_to(plank) is not none { continue }
+    expect fall.trace(land, [plank]) == bare
   }
 }
 
