@@ -157,20 +157,20 @@ test "a wedge adds nothing if the eighth hit is in reach, or out of the picture"
   expect there.ending(land) == ending and there.velocity == Vector { x: 0, y: 0 }
 }
 
-type Which = Int where 0 <= it < 306
+type PuzzleIndex = Int where 0 <= it < 306
 type Speed = Int where -6000 <= it <= 6000
 type Percent = Int where 1 <= it <= 100
 
 // Whole falls seldom meet a corner, so this throws the orange at each one, and a few units to every
 // side of it. It would get there `when` percent of the way through the tick.
 test "at a corner, the ground only bounces the orange as a slope that it really meets would" (
-  which: Which,
+  puzzle_index: PuzzleIndex,
   state: Condition,
   across: Speed,
   up: Speed,
   when: Percent,
 ) {
-  land = puzzles[which].mountain
+  land = puzzles[puzzle_index].mountain
   slopes = land.slopes()
   for i in 1..slopes.size {
     velocities =

@@ -6,17 +6,21 @@ import ./board { Board }
 import ./fall
 import ./geometry { meter }
 import ./mountain { Mountain }
-import ./picture
 import ./puzzles { handmade, puzzles }
-import ./report
-import ./snapshot { Snapshot }
 import ./sweep { every_angle }
 import ./wild { wild_puzzles }
 
-type Which = Int where 0 <= it < 300
+// What a test generates: a mountain of each kind, and how to set boards on them.
+pub type Recipe {
+  handmade_index: Int where 0 <= it < 6,
+  wild_index: Int where 0 <= it < 300,
+  choices: [Choice; 3],
+}
 
-fn one_of_each_kind(which: Which) -> List<Mountain> {
-  [handmade[which % handmade.size].mountain, wild_puzzles[which].mountain]
+// Runs the test twice, once on each of the recipe's mountains.
+pub fn Recipe.each_layout(self) -> (Mountain, List<Board>) {
+  land = each(handmade[@handmade_index], wild_puzzles[@wild_index]).mountain
+  (land, layout(land, @choices))
 }
 
 // A board somewhere near the orange's path, since one anywhere else would change nothing.
@@ -41,89 +45,9 @@ fn layout(land: Mountain, choices: [Choice]) -> List<Board> {
   boards
 }
 
-test "any layout gives a believable fall" (which: Which, choices: [Choice; 3]) {
-  land = each(one_of_each_kind(which))
-  expect_believable(land, layout(land, choices))
-}
-
-test "ticks lists every snapshot, in order" (which: Which, choices: [Choice; 3]) {
-  land = each(one_of_each_kind(which))
-  traced = fall.trace(land, layout(land, choices))
-  lines = report.ticks(traced)[2..]
-  expect lines.size == traced.snapshots.size
-  for i, at in traced.snapshots {
-    expect lines[i].words().list().join(" ")
-      == "{i} {at.position.x} {at.position.y} {at.velocity.x} {at.velocity.y} {at.condition.name}"
-  }
-}
-
-test "the picture marks the snapshots' cells, and no others" (which: Which, choices: [Choice; 3]) {
-  land = each(one_of_each_kind(which))
-  boards = layout(land, choices)
-  traced = fall.trace(land, boards)
-  bare = picture.draw(land, boards, none)
-  drawn = picture.draw(land, boards, traced)
-
-  // The latest snapshot in a cell is the one that shows. One in the top cell of ground shows above
-  // it.
-  var marks = Map<(Int, Int), u8>()
-  for at in traced.snapshots.filter(at => 0 <= at.position.x < 72 * meter) {
-    column = at.position.x / meter
-    surface = (land.height_at(column * meter + meter / 2) - meter).ceil_div(2 * meter)
-    row = at.position.y / (2 * meter)
-    marks[(column, if row == surface - 1 { surface } else { row })] = "*~o"[Int(at.condition)]
-  }
-
-  for row in 0..22 {
-    for column in 0..72 {
-      before = bare[21 - row].get(4 + column) else ' '
-      after = drawn[21 - row].get(4 + column) else ' '
-      if before is ' ' | '#' | '^' | ':' and after is not 'X' | '@' {
-        expect after == (marks.get((column, row)) else before)
-      }
-    }
-  }
-}
-
-test "whatever is drawn of a fall is within a row of where it was" (
-  which: Which,
-  choices: [Choice; 3],
-) {
-  land = each(one_of_each_kind(which))
-  expect_drawn_in_place(land, layout(land, choices))
-}
-
-// Few generated layouts end at a cliff, so this tries boards all over the part where they stand.
-test "a fall beside a steep cliff is drawn within a row of where it was" {
-  land = each(handmade).mountain
-  for column in 32..56 {
-    for row in 1..12 {
-      for angle in [-45, 0, 45, 90] {
-        piece = Board(column, row, angle)
-        if land.obstacle_to(piece) is none { expect_drawn_in_place(land, [piece]) }
-      }
-    }
-  }
-}
-
-fn expect_drawn_in_place(land: Mountain, boards: [Board]) {
-  traced = fall.trace(land, boards)
-  bruising = traced.hits.filter(touch => touch.bruises > 0).map(touch => touch.before)
-    + traced.wedges.filter(wedge => wedge.bruises > 0).map(wedge => wedge.before)
-  for i, line in picture.draw(land, boards, traced)[..22] {
-    for offset, symbol in line.bytes {
-      moments: List<Snapshot> = match symbol {
-        '*' | '~' | 'o' => traced.snapshots
-        'X' => bruising
-        '@' => [traced.last]
-        else => continue
-      }
-
-      expect moments.any(at => {
-        at.position.x / meter == offset - 4 and (at.position.y / (2 * meter) - (21 - i)).abs() <= 1
-      })
-    }
-  }
+test "any layout gives a believable fall" (recipe: Recipe) {
+  (land, boards) = recipe.each_layout()
+  expect_believable(land, boards)
 }
 
 test "each mountain's winning fall is believable" {
@@ -133,11 +57,9 @@ test "each mountain's winning fall is believable" {
 
 // Few falls cut a corner of the reach where the child really stands, so this tries every column.
 test "wherever the child stands, the first move that touches the reach ends the fall" (
-  which: Which,
-  choices: [Choice; 3],
+  recipe: Recipe,
 ) {
-  land = each(one_of_each_kind(which))
-  boards = layout(land, choices)
+  (land, boards) = recipe.each_layout()
   for child_column in 0..72 {
     moved = Mountain { ..land, child_column }
     expect_to_end_on_touching_the_reach(moved, fall.trace(moved, boards))

@@ -1,5 +1,8 @@
+import ./geometry { meter }
+import ./layouts { Recipe }
 import ./puzzles { handmade }
 import ./samples { cliff, hillside }
+import ./snapshot { Snapshot }
 
 test "a fall is drawn with its conditions, its bruises and the boards" {
   boards = [Board(7, 10, -15), Board(50, 2, 30)]
@@ -65,4 +68,69 @@ test "85 and -85 both look upright" { expect drawn_at(each(85, -85)) == drawn_at
 test "a board anywhere leaves the picture its size" (plank: Board) {
   lines = draw(hillside(), [plank], fall.trace(hillside(), [plank]))
   expect lines.size == rows + 3 and lines.all(line => line.size <= 76)
+}
+
+test "the picture marks the snapshots' cells, and no others" (recipe: Recipe) {
+  (land, boards) = recipe.each_layout()
+  traced = fall.trace(land, boards)
+  bare = draw(land, boards, none)
+  drawn = draw(land, boards, traced)
+
+  // The latest snapshot in a cell is the one that shows. One in the top cell of ground shows above
+  // it.
+  var marks = Map<(Int, Int), u8>()
+  for at in traced.snapshots.filter(at => 0 <= at.position.x < 72 * meter) {
+    column = at.position.x / meter
+    surface = (land.height_at(column * meter + meter / 2) - meter).ceil_div(2 * meter)
+    row = at.position.y / (2 * meter)
+    marks[(column, if row == surface - 1 { surface } else { row })] = "*~o"[Int(at.condition)]
+  }
+
+  for row in 0..22 {
+    for column in 0..72 {
+      before = bare[21 - row].get(4 + column) else ' '
+      after = drawn[21 - row].get(4 + column) else ' '
+      if before is ' ' | '#' | '^' | ':' and after is not 'X' | '@' {
+        expect after == (marks.get((column, row)) else before)
+      }
+    }
+  }
+}
+
+test "whatever is drawn of a fall is within a row of where it was" (recipe: Recipe) {
+  (land, boards) = recipe.each_layout()
+  expect_drawn_in_place(land, boards)
+}
+
+// Few generated layouts end at a cliff, so this tries boards all over the part where they stand.
+test "a fall beside a steep cliff is drawn within a row of where it was" {
+  land = each(handmade).mountain
+  for column in 32..56 {
+    for row in 1..12 {
+      for angle in [-45, 0, 45, 90] {
+        piece = Board(column, row, angle)
+        if land.obstacle_to(piece) is none { expect_drawn_in_place(land, [piece]) }
+      }
+    }
+  }
+}
+
+fn expect_drawn_in_place(land: Mountain, boards: [Board]) {
+  traced = fall.trace(land, boards)
+  bruising = traced.hits.filter(touch => touch.bruises > 0).map(touch => touch.before)
+    + traced.wedges.filter(wedge => wedge.bruises > 0).map(wedge => wedge.before)
+  for i, line in draw(land, boards, traced)[..22] {
+    for offset, symbol in line.bytes {
+      moments: List<Snapshot> = match symbol {
+        '*' | '~' | 'o' => traced.snapshots
+        'X' => bruising
+        '@' => [traced.last]
+        else => continue
+      }
+
+      expect moments.any(at => {
+        at.position.x / meter == offset - 4 and (at.position.y / (2 * meter) - (21 - i)).abs() <= 1
+      })
+    }
+  }
 }

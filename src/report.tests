@@ -1,3 +1,4 @@
+import ./layouts { Recipe }
 import ./puzzles { handmade }
 import ./samples { cliff, corner, hillside }
 
@@ -94,4 +95,15 @@ test "the ticks show position and speed as whole numbers" {
     "        0    45000   245000     1000        0  frozen",
     "        1    46000   244750     1000     -250  frozen",
   ]
+}
+
+test "ticks lists every snapshot, in order" (recipe: Recipe) {
+  (land, boards) = recipe.each_layout()
+  traced = fall.trace(land, boards)
+  lines = ticks(traced)[2..]
+  expect lines.size == traced.snapshots.size
+  for i, at in traced.snapshots {
+    expect lines[i].words().list().join(" ")
+      == "{i} {at.position.x} {at.position.y} {at.velocity.x} {at.velocity.y} {at.condition.name}"
+  }
 }
