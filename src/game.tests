@@ -1,46 +1,25 @@
-fn game_after(lines: [Str]) -> Game {
-  var game = Game.new()
-  for line in lines { _ = game.answer(line) }
-  game
+import ./play/player {
+  Drop, Tick, drop_after, drop_now, dropped, follow_hints, game_after, last_line, perfect,
 }
-
-fn last_line(edit game: Game, line: Str) -> Text { game.answer(line).last() else "" }
-
-// Types what each hint suggests, up to the drop, and returns the answer to that.
-fn follow_hints(edit game: Game) -> List<Text> {
-  for _ in 0..7 {
-    advice = last_line(edit game, "hint")
-    (_, some(suggestion)) = advice.cut_text("Try: ") else panic("a hint suggests a command")
-    answer = game.answer(suggestion)
-    if suggestion == "drop" { return answer }
-  }
-
-  panic("three removals and three boards are enough")
-}
-
-fn is_win(answer: [Text]) -> Bool { answer.any(line => line.contains("You win!")) }
 
 test "the six can be won by hints, and not by dropping with no boards" {
   var game = Game.new()
   for number in 1..=6 {
     expect game.answer("look")[0].starts_with("Mountain {number} of 6")
-    expect not is_win(game.answer("drop"))
+    expect not drop_now(edit game).is_win()
 
-    answer = follow_hints(edit game)
-    expect is_win(answer)
-    expect (answer.last() == "Type next to go on.") == (number < 6)
-    expect answer.any(line => line.starts_with("You've won every mountain")) == (number == 6)
-    if number == 6 { expect answer.last_items(2) == all_six_won }
+    drop = follow_hints(edit game)
+    expect drop.is_win()
+    expect (drop.answer.last() == "Type next to go on.") == (number < 6)
+    expect drop.answer.any(line => line.starts_with("You've won every mountain")) == (number == 6)
+    if number == 6 { expect drop.answer.last_items(2) == all_six_won }
     _ = game.answer("next")
   }
 
   expect game.answer("look")[0] == "Wild mountain 1 of 300"
-  expect follow_hints(edit game).last_items(2) == [perfect, "Type next to go on."]
-  _ = game.answer("mountain 3")
-  expect game.answer("drop").last_items(2) == all_six_won
+  expect follow_hints(edit game).answer.last_items(2) == [perfect, "Type next to go on."]
+  expect drop_after(edit game, ["mountain 3"]).answer.last_items(2) == all_six_won
 }
-
-const perfect = "The child catches a perfect orange. You win!"
 
 const all_six_won: List<Text> = [
   "You've won every mountain. The child peels the orange, and gives you half.",
@@ -48,42 +27,41 @@ const all_six_won: List<Text> = [
 ]
 
 test "every wild mountain can be won by hints, and that doesn't win the six" {
-  var game = Game.new()
-  _ = game.answer("mountain 6")
+  var game = game_after(["mountain 6"])
   for number in 1..=300 {
     allowed = (number + 99) / 100
     view = game.answer("next")
     expect view[0] == "Wild mountain {number} of 300" and view[1].starts_with("21 |")
     expect view.last() == "Boards: 0 of {allowed} in use."
-    expect not is_win(game.answer("drop"))
+    expect not drop_now(edit game).is_win()
 
     pointer = if number < 300 { "Type next to go on." } else { "You've won every wild mountain." }
-    expect follow_hints(edit game).last_items(2) == [perfect, pointer]
+    expect follow_hints(edit game).answer.last_items(2) == [perfect, pointer]
     expect game.answer("look").has("Boards: {allowed} of {allowed} in use.")
   }
 
   _ = game.answer("mountain 6")
-  expect follow_hints(edit game).last() == "Type mountain 1 to go on."
+  expect follow_hints(edit game).answer.last() == "Type mountain 1 to go on."
 }
 
 test "the first and last of each hundred allow its boards, and are lost without them" {
   var game = Game.new()
   for (number, allowed) in [(1, 1), (100, 1), (101, 2), (200, 2), (201, 3), (300, 3)] {
     expect last_line(edit game, "wild {number}") == "Boards: 0 of {allowed} in use."
-    expect not is_win(game.answer("drop"))
+    expect not drop_now(edit game).is_win()
   }
 }
 
-fn win_wild(edit game: Game, number: Int) -> List<Text> {
+fn win_wild(edit game: Game, number: Int) -> Drop {
   _ = game.answer("wild {number}")
   follow_hints(edit game)
 }
 
 test "wild 300 takes three boards, and is the last mountain" {
   var game = Game.new()
-  expect win_wild(edit game, 300).last_items(2) == [perfect, "Type wild 1 to go on."]
+  expect win_wild(edit game, 300).answer.last_items(2) == [perfect, "Type wild 1 to go on."]
   expect game.answer("remove 2").has("Boards: 2 of 3 in use.")
-  expect not is_win(game.answer("drop"))
+  expect not drop_now(edit game).is_win()
   expect game.answer("next") == ["This is the last mountain."]
 }
 
@@ -96,14 +74,14 @@ test "a wild win points to the first unwon one after it, going round" {
     (300, "wild 2"),
     (299, "wild 2"),
   ] {
-    expect win_wild(edit game, number).last() == "Type {command} to go on."
+    expect win_wild(edit game, number).answer.last() == "Type {command} to go on."
   }
 }
 
 test "mountains lists the six, and then the wild ones that have been visited, by number" {
   var game = Game.new()
-  expect win_wild(edit game, 138).last() == "Type next to go on."
-  expect win_wild(edit game, 137).last() == "Type wild 139 to go on."
+  expect win_wild(edit game, 138).answer.last() == "Type next to go on."
+  expect win_wild(edit game, 137).answer.last() == "Type wild 139 to go on."
   _ = game.answer("wild 9")
   expect game.answer("mountains") == [
     "  1  Snowdrift      1 board   not won yet",
@@ -119,8 +97,7 @@ test "mountains lists the six, and then the wild ones that have been visited, by
 }
 
 test "a wild mountain that's only passed through by next stays in the list" {
-  var game = Game.new()
-  for line in ["mountain 6", "next", "next", "wild 1", "mountain 2"] { _ = game.answer(line) }
+  var game = game_after(["mountain 6", "next", "next", "wild 1", "mountain 2"])
   listed = game.answer("mountains")
   expect listed[1].starts_with("> 2 ")
   expect listed[6..]
@@ -150,22 +127,19 @@ test "help tells of the wild mountains and their boards" {
 }
 
 test "hints lead to a win from a layout that has one of their boards twice" {
-  var game = Game.new()
-  for line in ["mountain 4", "board 37 8 0", "board 37 8 0"] { _ = game.answer(line) }
-  expect follow_hints(edit game).last() == "Type mountain 1 to go on."
+  var game = game_after(["mountain 4", "board 37 8 0", "board 37 8 0"])
+  expect follow_hints(edit game).answer.last() == "Type mountain 1 to go on."
 }
 
 test "the hint for any boards that win is to drop, and asking isn't a drop" {
-  var game = Game.new()
-  for line in ["mountain 4", "board 40 8 0"] { _ = game.answer(line) }
+  var game = game_after(["mountain 4", "board 40 8 0"])
   expect game.answer("hint") == ["Try: drop"]
   expect game.answer("ticks") == ["Type drop first."]
   expect game.answer("mountains")[3] == "> 4  Dry Ravine     2 boards  not won yet"
 }
 
 test "a hint accepts a win with a bruise, but not a near miss" {
-  var game = Game.new()
-  for line in ["mountain 2", "board 30 13 -75"] { _ = game.answer(line) }
+  var game = game_after(["mountain 2", "board 30 13 -75"])
   expect game.answer("hint") == ["Try: drop"]
 
   _ = game.answer("move 1 37 11 60")
@@ -173,8 +147,7 @@ test "a hint accepts a win with a bruise, but not a near miss" {
 }
 
 test "each mountain keeps its own boards and best drop" {
-  var game = Game.new()
-  for line in ["board 8 13 -30", "drop", "mountain 3", "board 20 20 45"] { _ = game.answer(line) }
+  var game = game_after(["board 8 13 -30", "drop", "mountain 3", "board 20 20 45"])
   expect game.answer("mountains")[..3] == [
     "  1  Snowdrift      1 board   won with 0 bruises",
     "  2  The Canyon     2 boards  not won yet",
@@ -190,8 +163,8 @@ test "mountains shows the best win, which a better one replaces and a loss doesn
   var game = game_after(["mountain 2", "board 30 13 -75", "drop"])
   expect game.answer("mountains")[1] == "> 2  The Canyon     2 boards  won with 1 bruise"
 
-  for line in ["move 1 31 13 15", "drop", "clear"] { _ = game.answer(line) }
-  expect not is_win(game.answer("drop"))
+  expect drop_after(edit game, ["move 1 31 13 15"]).is_win()
+  expect not drop_after(edit game, ["clear"]).is_win()
   expect game.answer("mountains")[1] == "> 2  The Canyon     2 boards  won with 0 bruises"
 }
 
@@ -231,12 +204,11 @@ test "a line that can't be obeyed gets a reason, and changes nothing" {
 }
 
 test "help gives the child's reach in meters, since two columns away can be too far" {
-  var game = Game.new()
-  for line in ["mountain 2", "board 37 11 60"] { _ = game.answer(line) }
-  answer = game.answer("drop")
+  drop = dropped("mountain 2", ["37 11 60"])
   expect handmade[1].mountain.child_column == 47
-  expect answer.any(line => line.contains("Landing place: column 45, row 1")) and not is_win(answer)
+  expect drop.mentions("Landing place: column 45, row 1") and not drop.is_win()
 
+  var game = Game.new()
   expect game.answer("help").last_items(2) == [
     "It can take 3 bruises. To win, get it within 2 m of the child to either side,",
     "and at most 3 m up. A column is 1 m wide, and a row is 2 m tall.",
@@ -258,8 +230,7 @@ test "help tells what each zone does to the orange" {
 }
 
 test "ground lists the corners and the child's column" {
-  var game = Game.new()
-  _ = game.answer("mountain 2")
+  var game = game_after(["mountain 2"])
   expect game.answer("ground") == [
     "column 0, row 20, snow",
     "column 4, row 20, snow",
@@ -278,16 +249,9 @@ test "ground lists the corners and the child's column" {
 }
 
 test "an upright board gives the same fall whether it's typed as 90 or -90" {
-  answers = ["90", "-90"].map(angle => {
-    var game = Game.new()
-    for line in ["mountain 5", "board 25 11 75", "board 25 11 {angle}", "board 25 12 -45"] {
-      _ = game.answer(line)
-    }
-
-    game.answer("drop") + game.answer("ticks")
-  })
-
-  expect answers[0] == answers[1]
+  drops =
+    ["90", "-90"].map(angle => dropped("mountain 5", ["25 11 75", "25 11 {angle}", "25 12 -45"]))
+  expect drops[0] == drops[1]
 }
 
 test "help tells of the step between angles" {
@@ -302,44 +266,44 @@ test "a board is listed at the angle that was typed, but for -90" {
   expect last_line(edit game, "move 1 10 15 -90") == "  1: column 10, row 15, angle 90"
 }
 
-// Makes the move, and returns the line that sums up the drop after it.
-fn loss_after(edit game: Game, move: Str) -> Text {
-  _ = game.answer(move)
-  answer = game.answer("drop")
-  expect not is_win(answer)
-  answer.first_where(line => line.starts_with("Bruises: ")) else panic("a drop is summed up")
-}
-
 test "-35 wins the first mountain from a place where -30 and -45 lose" {
   var game = Game.new()
   expect last_line(edit game, "board 4 16 -35") == "  1: column 4, row 16, angle -35"
   expect game.answer("hint") == ["Try: drop"]
 
-  answer = game.answer("drop")
-  expect answer.any(line => line.starts_with("  1.00 s") and line.ends_with("board 1 at 7 m/s"))
-  expect answer.has("Bruises: 0. Condition: warm. Landing place: column 64, row 1, in the desert.")
-  expect is_win(answer)
-  expect loss_after(edit game, "move 1 4 16 -30").contains("column 13,")
-  expect loss_after(edit game, "move 1 4 16 -45").contains("column 15,")
+  drop = drop_now(edit game)
+  expect drop.answer.any(
+    line => line.starts_with("  1.00 s") and line.ends_with("board 1 at 7 m/s")
+  )
+  expect drop.summary()
+    == "Bruises: 0. Condition: warm. Landing place: column 64, row 1, in the desert."
+  expect drop.is_win()
+
+  for (angle, column) in [(-30, 13), (-45, 15)] {
+    loss = drop_after(edit game, ["move 1 4 16 {angle}"])
+    expect not loss.is_win() and loss.summary().contains("column {column},")
+  }
 }
 
 test "-40 wins wild 75 from a place where -45 loses" {
-  var game = Game.new()
-  for line in ["wild 75", "board 6 19 -40"] { _ = game.answer(line) }
-  answer = game.answer("drop")
-  expect answer.has(perfect) and answer.any(line => line.contains("place: column 64, row 4,"))
-  expect loss_after(edit game, "move 1 6 19 -45").contains("column 7,")
+  var game = game_after(["wild 75", "board 6 19 -40"])
+  drop = drop_now(edit game)
+  expect drop.answer.has(perfect) and drop.mentions("place: column 64, row 4,")
+
+  loss = drop_after(edit game, ["move 1 6 19 -45"])
+  expect not loss.is_win() and loss.summary().contains("column 7,")
 }
 
 test "-25 and 65 win wild 137 from places where -30 and 65 lose" {
-  var game = Game.new()
-  for line in ["wild 137", "board 8 17 -25", "board 23 10 65"] { _ = game.answer(line) }
-  answer = game.answer("drop")
-  expect answer.has("Bruises: 0. Condition: wet. Landing place: column 58, row 4, in the forest.")
-  expect is_win(answer)
+  var game = game_after(["wild 137", "board 8 17 -25", "board 23 10 65"])
+  drop = drop_now(edit game)
+  expect drop.summary()
+    == "Bruises: 0. Condition: wet. Landing place: column 58, row 4, in the forest."
+  expect drop.is_win()
 
-  loss = loss_after(edit game, "move 1 8 17 -30")
-  expect loss.starts_with("Bruises: 1.") and loss.contains("column 34,")
+  loss = drop_after(edit game, ["move 1 8 17 -30"])
+  expect not loss.is_win()
+  expect loss.summary().starts_with("Bruises: 1.") and loss.summary().contains("column 34,")
 }
 
 test "a board's true angle decides whether it's underground or through the picnic" {
@@ -381,20 +345,19 @@ test "the other reasons to refuse a board come before its winning alone" {
 test "the report tells of a board by its new number once an earlier one is removed" {
   summary = "Bruises: 0. Condition: warm. Landing place: column 65, row 1, in the desert."
   var game = game_after(["mountain 4", "board 70 21 0", "board 40 8 0"])
-  before = game.answer("drop")
-  expect before.has("  4.60 s  column 38, row 8   hits board 2 at 5 m/s")
-  expect is_win(before) and before.has(summary)
+  before = drop_now(edit game)
+  expect before.answer.has("  4.60 s  column 38, row 8   hits board 2 at 5 m/s")
+  expect before.is_win() and before.summary() == summary
 
-  _ = game.answer("remove 1")
-  after = game.answer("drop")
-  expect after.has("  4.60 s  column 38, row 8   hits board 1 at 5 m/s")
-  expect is_win(after) and after.has(summary)
+  after = drop_after(edit game, ["remove 1"])
+  expect after.answer.has("  4.60 s  column 38, row 8   hits board 1 at 5 m/s")
+  expect after.is_win() and after.summary() == summary
 }
 
 test "a board may go through the child, and a hit on it in the child's reach bruises" {
-  (answer, _) = dropped("mountain 4", ["40 8 0", "67 1 0"])
-  expect answer.has("  6.60 s  column 65, row 1   hits board 2 at 16 m/s: 2 bruises")
-  expect is_win(answer) and answer.any(line => line.starts_with("Bruises: 2."))
+  drop = dropped("mountain 4", ["40 8 0", "67 1 0"])
+  expect drop.answer.has("  6.60 s  column 65, row 1   hits board 2 at 16 m/s: 2 bruises")
+  expect drop.is_win() and drop.summary().starts_with("Bruises: 2.")
 }
 
 test "the last drop's trail stays in the picture when its board is cleared" {
@@ -404,46 +367,34 @@ test "the last drop's trail stays in the picture when its board is cleared" {
   expect view.last_items(2) == ["The last drop: {picture.legend}", "Boards: 0 of 1 in use."]
 }
 
-// The answers to drop and to ticks, in a new game.
-fn dropped(mountain_line: Str, boards: [Str]) -> (List<Text>, List<Text>) {
-  var game = Game.new()
-  _ = game.answer(mountain_line)
-  for place in boards { _ = game.answer("board {place}") }
-  answer = game.answer("drop")
-  (answer, game.answer("ticks"))
-}
-
-// The last line's tick, x and y.
-fn last_tick(ticks: [Text]) -> List<Int> {
-  ticks[ticks.size - 1].words().filter_map(word => word.to_int()).first_items(3)
-}
-
 test "the child catches an orange that flies in and out of reach within one tick" {
-  (answer, ticks) = dropped("mountain 2", ["31 13 15"])
-  expect answer.has("Bruises: 0. Condition: warm. Landing place: column 49, row 2, in the desert.")
-  expect answer.has("The child catches a perfect orange. You win!")
-  expect last_tick(ticks) == [132, 495_805, 40_240]
+  drop = dropped("mountain 2", ["31 13 15"])
+  expect drop.summary()
+    == "Bruises: 0. Condition: warm. Landing place: column 49, row 2, in the desert."
+  expect drop.answer.has(perfect)
+  expect drop.last_tick().number == 132 and drop.last_tick().position() == (495_805, 40_240)
 }
 
 test "an orange that's caught in passing doesn't go on to hit the ground" {
-  (answer, ticks) = dropped("mountain 2", ["30 13 -75"])
-  expect answer.has("Bruises: 1. Condition: warm. Landing place: column 49, row 2, in the desert.")
-  expect is_win(answer) and not answer.any(line => line.contains("11.70 s"))
-  expect last_tick(ticks)[0] == 231
+  drop = dropped("mountain 2", ["30 13 -75"])
+  expect drop.summary()
+    == "Bruises: 1. Condition: warm. Landing place: column 49, row 2, in the desert."
+  expect drop.is_win() and not drop.mentions("11.70 s")
+  expect drop.last_tick().number == 231
 }
 
 test "an orange that stops 7 cm short of the reach loses" {
-  (answer, _) = dropped("mountain 2", ["37 11 60"])
-  expect answer.last_items(2) == [
+  drop = dropped("mountain 2", ["37 11 60"])
+  expect drop.answer.last_items(2) == [
     "Bruises: 3. Condition: warm. Landing place: column 45, row 1, in the desert.",
     "The orange has stopped. The child is still waiting.",
   ]
 }
 
 test "an orange that's wedged at 16 m/s gets two bruises" {
-  (answer, _) = dropped("mountain 2", ["67 5 -15"])
-  expect answer.count(line => line.contains("wedged")) == 1
-  expect answer.last_items(4) == [
+  drop = dropped("mountain 2", ["67 5 -15"])
+  expect drop.answer.count(line => line.contains("wedged")) == 1
+  expect drop.answer.last_items(4) == [
     "  6.30 s  column 67, row 5   hits board 1 at 0 m/s",
     "  6.30 s  column 67, row 5   is wedged at 16 m/s: 2 bruises",
     "Bruises: 3. Condition: warm. Landing place: column 67, row 5, in the desert.",
@@ -452,19 +403,19 @@ test "an orange that's wedged at 16 m/s gets two bruises" {
 }
 
 test "a wedge that leaves the fourth bruise squashes the orange there and then" {
-  (answer, ticks) = dropped("mountain 2", ["57 7 -45", "67 5 -15"])
-  expect answer.last_items(3) == [
+  drop = dropped("mountain 2", ["57 7 -45", "67 5 -15"])
+  expect drop.answer.last_items(3) == [
     "  6.60 s  column 67, row 5   is wedged at 10 m/s: 1 bruise",
     "Bruises: 4. Condition: warm. Landing place: column 67, row 5, in the desert.",
     "The orange is squashed. The child is still waiting.",
   ]
 
-  expect last_tick(ticks)[0] == 132
+  expect drop.last_tick().number == 132
 }
 
 test "a wedge's bruise is added to a hit's" {
-  (answer, _) = dropped("mountain 5", ["31 9 -45"])
-  expect answer.last_items(3) == [
+  drop = dropped("mountain 5", ["31 9 -45"])
+  expect drop.answer.last_items(3) == [
     "  3.75 s  column 29, row 10  is wedged at 10 m/s: 1 bruise",
     "Bruises: 2. Condition: warm. Landing place: column 29, row 10, in the desert.",
     "The orange has stopped. The child is still waiting.",
@@ -472,8 +423,8 @@ test "a wedge's bruise is added to a hit's" {
 }
 
 test "a wedge from 1 m/s is told, though it leaves no bruise" {
-  (answer, _) = dropped("mountain 4", ["32 9 -45"])
-  expect answer.last_items(3) == [
+  drop = dropped("mountain 4", ["32 9 -45"])
+  expect drop.answer.last_items(3) == [
     "  4.15 s  column 33, row 9   is wedged at 1 m/s",
     "Bruises: 0. Condition: warm. Landing place: column 33, row 9, in the desert.",
     "The orange has stopped. The child is still waiting.",
@@ -481,92 +432,85 @@ test "a wedge from 1 m/s is told, though it leaves no bruise" {
 }
 
 test "an orange that's still creeping toward the child after two minutes is lost" {
-  (answer, ticks) = dropped("wild 265", ["5 18 -10", "49 3 30"])
-  expect answer.has("The orange is still going after two minutes, and the child goes home.")
-  expect last_tick(ticks) == [2400, 621_042, 23_617]
+  drop = dropped("wild 265", ["5 18 -10", "49 3 30"])
+  expect drop.answer.has("The orange is still going after two minutes, and the child goes home.")
+  expect drop.last_tick().number == 2400 and drop.last_tick().position() == (621_042, 23_617)
 }
 
 test "a wedged orange may stay in a crack that opens downhill" {
-  (answer, ticks) = dropped("mountain 4", ["42 8 -5", "38 8 5"])
-  expect answer.has("The orange has stopped. The child is still waiting.")
-  expect last_tick(ticks) == [154, 404_999, 171_750]
+  drop = dropped("mountain 4", ["42 8 -5", "38 8 5"])
+  expect drop.answer.has("The orange has stopped. The child is still waiting.")
+  expect drop.last_tick().number == 154 and drop.last_tick().position() == (404_999, 171_750)
 }
 
-// A tick's number, x, y, x speed and y speed.
-fn tick(ticks: [Text], number: Int) -> List<Int> {
-  ticks[2 + number].words().filter_map(word => word.to_int())
+fn expect_exactly(tick: Tick, position: (Int, Int), speed: (Int, Int)) {
+  expect tick.position() == position and (tick.x_speed, tick.y_speed) == speed
 }
 
-fn expect_speed_of_about(ticks: [Text], number: Int, across: Int, up: Int) {
-  [_, _, _, x_speed, y_speed] = tick(ticks, number) else panic("a tick has five numbers")
-  expect (x_speed - across).abs() <= 50 and (y_speed - up).abs() <= 50
+fn expect_roughly(tick: Tick, speed: (Int, Int)) {
+  (across, up) = speed
+  expect (tick.x_speed - across).abs() <= 50 and (tick.y_speed - up).abs() <= 50
 }
 
 test "an orange slides on where the ground gets a little steeper" {
-  (_, ticks) = dropped("mountain 4", ["7 15 45", "15 12 75"])
-  expect tick(ticks, 137) == [137, 139_968, 240_019, 1304, -516]
-  after = tick(ticks, 138)
-  expect after[1] > 140_000 and after[3] >= 1300 and after[4] < 0
+  drop = dropped("mountain 4", ["7 15 45", "15 12 75"])
+  expect_exactly(drop.ticks[137], position: (139_968, 240_019), speed: (1304, -516))
+  after = drop.ticks[138]
+  expect after.x > 140_000 and after.x_speed >= 1300 and after.y_speed < 0
 }
 
 test "an orange flies on over an open crest" {
-  (_, ticks) = dropped("wild 195", ["6 16 -35", "13 12 45"])
-  expect tick(ticks, 56) == [56, 110_040, 299_960, -1210, 1460]
-  after = tick(ticks, 57)
-  expect after[1] < 110_000 and after[3] <= -1000 and after[4] >= 1150
-  expect last_tick(ticks)[1] < 110_000
+  drop = dropped("wild 195", ["6 16 -35", "13 12 45"])
+  expect_exactly(drop.ticks[56], position: (110_040, 299_960), speed: (-1210, 1460))
+  after = drop.ticks[57]
+  expect after.x < 110_000 and after.x_speed <= -1000 and after.y_speed >= 1150
+  expect drop.last_tick().x < 110_000
 }
 
 test "an orange that grazes the top of a slope goes on to the level ground beyond" {
-  (_, ticks) = dropped("wild 286", ["7 18 75", "9 13 25"])
-  expect tick(ticks, 76) == [76, 100_587, 319_120, -1160, 1989]
-  expect_speed_of_about(ticks, 77, -900, 1810)
-  end = last_tick(ticks)
-  expect end[1] < 100_000 and (end[2] - 320_000).abs() <= 10
+  drop = dropped("wild 286", ["7 18 75", "9 13 25"])
+  expect_exactly(drop.ticks[76], position: (100_587, 319_120), speed: (-1160, 1989))
+  expect_roughly(drop.ticks[77], speed: (-900, 1810))
+  end = drop.last_tick()
+  expect end.x < 100_000 and (end.y - 320_000).abs() <= 10
 }
 
 test "a warm orange keeps its roll where the ground falls away" {
-  (_, ticks) = dropped("wild 207", ["7 17 -20", "4 20 -50", "25 12 85"])
-  expect tick(ticks, 129) == [129, 210_065, 240_032, -2644, -1052]
-  expect_speed_of_about(ticks, 130, -2720, -1080)
+  drop = dropped("wild 207", ["7 17 -20", "4 20 -50", "25 12 85"])
+  expect_exactly(drop.ticks[129], position: (210_065, 240_032), speed: (-2644, -1052))
+  expect_roughly(drop.ticks[130], speed: (-2720, -1080))
 }
 
 test "a frozen orange bounces up off the face of a peak" {
-  (_, ticks) = dropped("wild 113", ["8 15 65", "13 12 65"])
-  expect tick(ticks, 57) == [57, 112_546, 280_316, -3810, -223]
-  expect_speed_of_about(ticks, 58, 2280, 1760)
+  drop = dropped("wild 113", ["8 15 65", "13 12 65"])
+  expect_exactly(drop.ticks[57], position: (112_546, 280_316), speed: (-3810, -223))
+  expect_roughly(drop.ticks[58], speed: (2280, 1760))
 }
 
 test "a slow orange rolls on over a corner to the level ground beyond" {
-  (_, ticks) = dropped("wild 198", ["5 19 -30", "27 15 45"])
-  expect tick(ticks, 112) == [112, 260_671, 300_074, -753, 167]
-  after = tick(ticks, 113)
-  expect after[1] < 260_000 and after[3] <= -500
-  end = last_tick(ticks)
-  expect end[1] < 260_000 and (end[2] - 300_000).abs() <= 10
+  drop = dropped("wild 198", ["5 19 -30", "27 15 45"])
+  expect_exactly(drop.ticks[112], position: (260_671, 300_074), speed: (-753, 167))
+  after = drop.ticks[113]
+  expect after.x < 260_000 and after.x_speed <= -500
+  end = drop.last_tick()
+  expect end.x < 260_000 and (end.y - 300_000).abs() <= 10
 }
 
 test "an orange that clears a crest by a hair lands on the level ground beyond" {
-  (_, ticks) = dropped("wild 244", ["39 6 -60", "8 15 50", "28 11 80"])
-  expect_speed_of_about(ticks, 92, -2850, 0)
+  drop = dropped("wild 244", ["39 6 -60", "8 15 50", "28 11 80"])
+  expect_roughly(drop.ticks[92], speed: (-2850, 0))
 }
 
-test "an orange goes on downhill to the left on wild 108" {
-  (_, ticks) = dropped("wild 108", ["5 19 -15", "33 7 -75"])
-  expect tick(ticks, 208) == [208, 230_024, 160_018, -977, -483]
-  expect_speed_of_about(ticks, 209, -1040, -515)
-}
+test "an orange goes on downhill to the left, over a corner" {
+  (number, places, tick, position, speed, next_speed) = each(
+    (108, ["5 19 -15", "33 7 -75"], 208, (230_024, 160_018), (-977, -483), (-1040, -515)),
+    (207, ["19 14 30", "17 12 -15"], 245, (210_009, 240_011), (-298, -113), (-375, -145)),
+    (282, ["13 14 75", "11 12 -60"], 178, (310_075, 180_085), (-1814, -1806), (-1935, -1925)),
+  )
 
-test "an orange goes on downhill to the left on wild 207" {
-  (_, ticks) = dropped("wild 207", ["19 14 30", "17 12 -15"])
-  expect tick(ticks, 245) == [245, 210_009, 240_011, -298, -113]
-  expect_speed_of_about(ticks, 246, -375, -145)
-}
-
-test "an orange goes on downhill to the left on wild 282" {
-  (_, ticks) = dropped("wild 282", ["13 14 75", "11 12 -60"])
-  expect tick(ticks, 178) == [178, 310_075, 180_085, -1814, -1806]
-  expect_speed_of_about(ticks, 179, -1935, -1925)
+  drop = dropped("wild {number}", places)
+  expect_exactly(drop.ticks[tick], position, speed)
+  expect_roughly(drop.ticks[tick + 1], next_speed)
 }
 
 type Number = Int where 0 <= it <= 7
@@ -599,7 +543,7 @@ test "whatever came before, answers fit a terminal and the hints still win" (ste
     expect answer.size > 0 and answer.all(line => line.size <= 80 and not line.has('\n'))
   }
 
-  expect is_win(follow_hints(edit game))
+  expect follow_hints(edit game).is_win()
 }
 
 // What the player has been told of one mountain.
