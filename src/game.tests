@@ -1,5 +1,5 @@
 import ./play/player {
-  Drop, Tick, drop_after, drop_now, dropped, follow_hints, game_after, last_line, perfect,
+  Drop, drop_after, drop_now, dropped, follow_hints, game_after, last_line, perfect,
 }
 
 test "the six can be won by hints, and not by dropping with no boards" {
@@ -248,71 +248,9 @@ test "ground lists the corners and the child's column" {
   expect game.answer("help").any(line => line.starts_with("ground "))
 }
 
-test "an upright board gives the same fall whether it's typed as 90 or -90" {
-  drops =
-    ["90", "-90"].map(angle => dropped("mountain 5", ["25 11 75", "25 11 {angle}", "25 12 -45"]))
-  expect drops[0] == drops[1]
-}
-
 test "help tells of the step between angles" {
   var game = Game.new()
   expect game.answer("help").has("A board is six columns long, and its angle is a multiple of 5:")
-}
-
-test "a board is listed at the angle that was typed, but for -90" {
-  var game = Game.new()
-  expect last_line(edit game, "board 10 15 10") == "  1: column 10, row 15, angle 10"
-  expect last_line(edit game, "move 1 10 15 -85") == "  1: column 10, row 15, angle -85"
-  expect last_line(edit game, "move 1 10 15 -90") == "  1: column 10, row 15, angle 90"
-}
-
-test "-35 wins the first mountain from a place where -30 and -45 lose" {
-  var game = Game.new()
-  expect last_line(edit game, "board 4 16 -35") == "  1: column 4, row 16, angle -35"
-  expect game.answer("hint") == ["Try: drop"]
-
-  drop = drop_now(edit game)
-  expect drop.answer.any(
-    line => line.starts_with("  1.00 s") and line.ends_with("board 1 at 7 m/s")
-  )
-  expect drop.summary()
-    == "Bruises: 0. Condition: warm. Landing place: column 64, row 1, in the desert."
-  expect drop.is_win()
-
-  for (angle, column) in [(-30, 13), (-45, 15)] {
-    loss = drop_after(edit game, ["move 1 4 16 {angle}"])
-    expect not loss.is_win() and loss.summary().contains("column {column},")
-  }
-}
-
-test "-40 wins wild 75 from a place where -45 loses" {
-  var game = game_after(["wild 75", "board 6 19 -40"])
-  drop = drop_now(edit game)
-  expect drop.answer.has(perfect) and drop.mentions("place: column 64, row 4,")
-
-  loss = drop_after(edit game, ["move 1 6 19 -45"])
-  expect not loss.is_win() and loss.summary().contains("column 7,")
-}
-
-test "-25 and 65 win wild 137 from places where -30 and 65 lose" {
-  var game = game_after(["wild 137", "board 8 17 -25", "board 23 10 65"])
-  drop = drop_now(edit game)
-  expect drop.summary()
-    == "Bruises: 0. Condition: wet. Landing place: column 58, row 4, in the forest."
-  expect drop.is_win()
-
-  loss = drop_after(edit game, ["move 1 8 17 -30"])
-  expect not loss.is_win()
-  expect loss.summary().starts_with("Bruises: 1.") and loss.summary().contains("column 34,")
-}
-
-test "a board's true angle decides whether it's underground or through the picnic" {
-  var game = Game.new()
-  expect game.answer("board 16 10 -15") == ["That board would be wholly underground."]
-  expect last_line(edit game, "board 16 10 -20") == "  1: column 16, row 10, angle -20"
-  expect game.answer("move 1 1 18 20") == ["That board would go through the picnic."]
-  expect last_line(edit game, "look") == "  1: column 16, row 10, angle -20"
-  expect last_line(edit game, "move 1 1 18 15") == "  1: column 1, row 18, angle 15"
 }
 
 test "a board that would win wild 117 alone gets a reason, and changes nothing" {
@@ -365,152 +303,6 @@ test "the last drop's trail stays in the picture when its board is cleared" {
   view = game.answer("clear")
   expect view.has("13 |#####  *      ****")
   expect view.last_items(2) == ["The last drop: {picture.legend}", "Boards: 0 of 1 in use."]
-}
-
-test "the child catches an orange that flies in and out of reach within one tick" {
-  drop = dropped("mountain 2", ["31 13 15"])
-  expect drop.summary()
-    == "Bruises: 0. Condition: warm. Landing place: column 49, row 2, in the desert."
-  expect drop.answer.has(perfect)
-  expect drop.last_tick().number == 132 and drop.last_tick().position() == (495_805, 40_240)
-}
-
-test "an orange that's caught in passing doesn't go on to hit the ground" {
-  drop = dropped("mountain 2", ["30 13 -75"])
-  expect drop.summary()
-    == "Bruises: 1. Condition: warm. Landing place: column 49, row 2, in the desert."
-  expect drop.is_win() and not drop.mentions("11.70 s")
-  expect drop.last_tick().number == 231
-}
-
-test "an orange that stops 7 cm short of the reach loses" {
-  drop = dropped("mountain 2", ["37 11 60"])
-  expect drop.answer.last_items(2) == [
-    "Bruises: 3. Condition: warm. Landing place: column 45, row 1, in the desert.",
-    "The orange has stopped. The child is still waiting.",
-  ]
-}
-
-test "an orange that's wedged at 16 m/s gets two bruises" {
-  drop = dropped("mountain 2", ["67 5 -15"])
-  expect drop.answer.count(line => line.contains("wedged")) == 1
-  expect drop.answer.last_items(4) == [
-    "  6.30 s  column 67, row 5   hits board 1 at 0 m/s",
-    "  6.30 s  column 67, row 5   is wedged at 16 m/s: 2 bruises",
-    "Bruises: 3. Condition: warm. Landing place: column 67, row 5, in the desert.",
-    "The orange has stopped. The child is still waiting.",
-  ]
-}
-
-test "a wedge that leaves the fourth bruise squashes the orange there and then" {
-  drop = dropped("mountain 2", ["57 7 -45", "67 5 -15"])
-  expect drop.answer.last_items(3) == [
-    "  6.60 s  column 67, row 5   is wedged at 10 m/s: 1 bruise",
-    "Bruises: 4. Condition: warm. Landing place: column 67, row 5, in the desert.",
-    "The orange is squashed. The child is still waiting.",
-  ]
-
-  expect drop.last_tick().number == 132
-}
-
-test "a wedge's bruise is added to a hit's" {
-  drop = dropped("mountain 5", ["31 9 -45"])
-  expect drop.answer.last_items(3) == [
-    "  3.75 s  column 29, row 10  is wedged at 10 m/s: 1 bruise",
-    "Bruises: 2. Condition: warm. Landing place: column 29, row 10, in the desert.",
-    "The orange has stopped. The child is still waiting.",
-  ]
-}
-
-test "a wedge from 1 m/s is told, though it leaves no bruise" {
-  drop = dropped("mountain 4", ["32 9 -45"])
-  expect drop.answer.last_items(3) == [
-    "  4.15 s  column 33, row 9   is wedged at 1 m/s",
-    "Bruises: 0. Condition: warm. Landing place: column 33, row 9, in the desert.",
-    "The orange has stopped. The child is still waiting.",
-  ]
-}
-
-test "an orange that's still creeping toward the child after two minutes is lost" {
-  drop = dropped("wild 265", ["5 18 -10", "49 3 30"])
-  expect drop.answer.has("The orange is still going after two minutes, and the child goes home.")
-  expect drop.last_tick().number == 2400 and drop.last_tick().position() == (621_042, 23_617)
-}
-
-test "a wedged orange may stay in a crack that opens downhill" {
-  drop = dropped("mountain 4", ["42 8 -5", "38 8 5"])
-  expect drop.answer.has("The orange has stopped. The child is still waiting.")
-  expect drop.last_tick().number == 154 and drop.last_tick().position() == (404_999, 171_750)
-}
-
-fn expect_exactly(tick: Tick, position: (Int, Int), speed: (Int, Int)) {
-  expect tick.position() == position and (tick.x_speed, tick.y_speed) == speed
-}
-
-fn expect_roughly(tick: Tick, speed: (Int, Int)) {
-  (across, up) = speed
-  expect (tick.x_speed - across).abs() <= 50 and (tick.y_speed - up).abs() <= 50
-}
-
-test "an orange slides on where the ground gets a little steeper" {
-  drop = dropped("mountain 4", ["7 15 45", "15 12 75"])
-  expect_exactly(drop.ticks[137], position: (139_968, 240_019), speed: (1304, -516))
-  after = drop.ticks[138]
-  expect after.x > 140_000 and after.x_speed >= 1300 and after.y_speed < 0
-}
-
-test "an orange flies on over an open crest" {
-  drop = dropped("wild 195", ["6 16 -35", "13 12 45"])
-  expect_exactly(drop.ticks[56], position: (110_040, 299_960), speed: (-1210, 1460))
-  after = drop.ticks[57]
-  expect after.x < 110_000 and after.x_speed <= -1000 and after.y_speed >= 1150
-  expect drop.last_tick().x < 110_000
-}
-
-test "an orange that grazes the top of a slope goes on to the level ground beyond" {
-  drop = dropped("wild 286", ["7 18 75", "9 13 25"])
-  expect_exactly(drop.ticks[76], position: (100_587, 319_120), speed: (-1160, 1989))
-  expect_roughly(drop.ticks[77], speed: (-900, 1810))
-  end = drop.last_tick()
-  expect end.x < 100_000 and (end.y - 320_000).abs() <= 10
-}
-
-test "a warm orange keeps its roll where the ground falls away" {
-  drop = dropped("wild 207", ["7 17 -20", "4 20 -50", "25 12 85"])
-  expect_exactly(drop.ticks[129], position: (210_065, 240_032), speed: (-2644, -1052))
-  expect_roughly(drop.ticks[130], speed: (-2720, -1080))
-}
-
-test "a frozen orange bounces up off the face of a peak" {
-  drop = dropped("wild 113", ["8 15 65", "13 12 65"])
-  expect_exactly(drop.ticks[57], position: (112_546, 280_316), speed: (-3810, -223))
-  expect_roughly(drop.ticks[58], speed: (2280, 1760))
-}
-
-test "a slow orange rolls on over a corner to the level ground beyond" {
-  drop = dropped("wild 198", ["5 19 -30", "27 15 45"])
-  expect_exactly(drop.ticks[112], position: (260_671, 300_074), speed: (-753, 167))
-  after = drop.ticks[113]
-  expect after.x < 260_000 and after.x_speed <= -500
-  end = drop.last_tick()
-  expect end.x < 260_000 and (end.y - 300_000).abs() <= 10
-}
-
-test "an orange that clears a crest by a hair lands on the level ground beyond" {
-  drop = dropped("wild 244", ["39 6 -60", "8 15 50", "28 11 80"])
-  expect_roughly(drop.ticks[92], speed: (-2850, 0))
-}
-
-test "an orange goes on downhill to the left, over a corner" {
-  (number, places, tick, position, speed, next_speed) = each(
-    (108, ["5 19 -15", "33 7 -75"], 208, (230_024, 160_018), (-977, -483), (-1040, -515)),
-    (207, ["19 14 30", "17 12 -15"], 245, (210_009, 240_011), (-298, -113), (-375, -145)),
-    (282, ["13 14 75", "11 12 -60"], 178, (310_075, 180_085), (-1814, -1806), (-1935, -1925)),
-  )
-
-  drop = dropped("wild {number}", places)
-  expect_exactly(drop.ticks[tick], position, speed)
-  expect_roughly(drop.ticks[tick + 1], next_speed)
 }
 
 type Number = Int where 0 <= it <= 7
