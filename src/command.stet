@@ -19,17 +19,20 @@ pub type Command =
   | help
   | quit
 
-pub table Mistake | message: Str {
-  unknown         | "I don't know that command. Type help to see them all."
-  board_usage     | "Type board COLUMN ROW ANGLE, as in: board 7 14 -15"
-  move_usage      | "Type move NUMBER COLUMN ROW ANGLE, as in: move 1 7 14 -15"
-  remove_usage    | "Type remove NUMBER, as in: remove 1"
-  mountain_usage  | "Type mountain NUMBER, as in: mountain 2"
-  wild_usage      | "Type wild NUMBER, as in: wild 137"
-  no_such_wild    | "The wild mountains are 1 to 300."
-  bad_column      | "A column is a whole number from 0 to 71."
-  bad_row         | "A row is a whole number from 0 to 21."
-  bad_angle       | "An angle is a multiple of 5 from -90 to 90."
+pub table Mistake  | message: Str {
+  unknown          | "I don't know that command. Type help to see them all."
+  board_usage      | "Type board COLUMN ROW ANGLE, as in: board 7 14 -15"
+  move_usage       | "Type move NUMBER COLUMN ROW ANGLE, as in: move 1 7 14 -15"
+  remove_usage     | "Type remove NUMBER, as in: remove 1"
+  mountain_usage   | "Type mountain NUMBER, as in: mountain 2"
+  wild_usage       | "Type wild NUMBER, as in: wild 137"
+  no_such_mountain | "The mountains are 1 to 6."
+  no_such_wild     | "The wild mountains are 1 to 300."
+  no_next_mountain | "This is the last mountain."
+  no_drop_yet      | "Type drop first."
+  bad_column       | "A column is a whole number from 0 to 71."
+  bad_row          | "A row is a whole number from 0 to 21."
+  bad_angle        | "An angle is a multiple of 5 from -90 to 90."
 }
 
 // Returns none for a blank line.

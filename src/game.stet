@@ -6,13 +6,10 @@ import ./condition { Zone, ticks_per_second }
 import ./fall
 import ./geometry { meter }
 import ./mountain { Mountain, reach_across, reach_up }
+import ./numbering { Series, series_and_number }
 import ./picture
-import ./puzzles { Puzzle, handmade, needs_several_from_wild_101, puzzles }
+import ./puzzles { Puzzle, needs_several_from_wild_101, puzzles }
 import ./report
-import ./wild { wild_puzzles }
-
-// The wild mountains come after the six, among both the puzzles and the attempts.
-const first_wild = handmade.size
 
 // There's an attempt for each puzzle, so the player can leave a mountain and come back to it.
 pub type Game {
@@ -72,7 +69,12 @@ fn Game.obey(edit self, order: Command) -> List<Text> {
     @attempts[@current].last_fall is some(traced) and traced.ending != :caught
   }
 
-  // A wild number is always the same mountain, whatever came before.
+  // A number is always the same mountain, whatever came before.
+  claim if order is :choose_mountain(number) { succeeds == (1 <= number <= 6) }
+  claim if succeeds and order is :choose_mountain(number) {
+    @attempts[@current].mountain == puzzles[number - 1].mountain
+  }
+
   claim if order is :choose_wild(number) { succeeds == (1 <= number <= 300) }
   claim if succeeds and order is :choose_wild(number) {
     @attempts[@current].mountain == puzzles[6 + number - 1].mountain
@@ -84,16 +86,11 @@ fn Game.obey(edit self, order: Command) -> List<Text> {
     :remove_board(number) => @attempts[@current].remove(number)
     :clear => @attempts[@current].clear()
     :look => {}
-    :choose_mountain(number) => {
-      if not (1 <= number <= handmade.size) { return ["The mountains are 1 to {handmade.size}."] }
-      @go_to(number - 1)
-    }
-    :choose_wild(number) => {
-      if not (1 <= number <= wild_puzzles.size) { fail Mistake.no_such_wild }
-      @go_to(first_wild + number - 1)
-    }
+    :choose_mountain(number) =>
+      @go_to(Series.handmade.index_of(number) else fail Mistake.no_such_mountain)
+    :choose_wild(number) => @go_to(Series.wild.index_of(number) else fail Mistake.no_such_wild)
     :next_mountain => {
-      if @current + 1 == puzzles.size { return ["This is the last mountain."] }
+      if @current + 1 == puzzles.size { fail Mistake.no_next_mountain }
       @go_to(@current + 1)
     }
     :drop => {
@@ -102,7 +99,7 @@ fn Game.obey(edit self, order: Command) -> List<Text> {
       prove if here.boards.size == 1 { here.boards == [here.boards[0]] }
       return @drop_orange()
     }
-    :ticks => return report.ticks(@attempts[@current].last_fall else return ["Type drop first."])
+    :ticks => return report.ticks(@attempts[@current].last_fall else fail Mistake.no_drop_yet)
     :ground => return ground_list(@attempts[@current].mountain)
     :hint => return [hint(puzzles[@current], @attempts[@current].boards)]
     :list_mountains => return @mountain_list()
@@ -126,10 +123,10 @@ fn Game.go_to(edit self, index: Size) {
 // The last drop's trail stays in the picture while boards are moved, as something to aim by.
 fn Game.view(self) -> List<Text> {
   here = @attempts[@current]
-  heading = if @current < first_wild {
-    "Mountain {@current + 1} of {handmade.size}: {here.mountain.name}"
-  } else {
-    "Wild mountain {@current - first_wild + 1} of {wild_puzzles.size}"
+  (series, number) = series_and_number(@current)
+  heading = match series {
+    :handmade => "Mountain {number} of {series.size}: {here.mountain.name}"
+    :wild => "Wild mountain {number} of {series.size}"
   }
 
   var lines: List<Text> = [heading]
@@ -155,20 +152,16 @@ fn Game.drop_orange(edit self) -> List<Text> {
 }
 
 fn Game.what_comes_next(self) -> List<Text> {
-  if @current >= first_wild {
-    unwon = @first_unwon(@current, @attempts.size)
-      else @first_unwon(first_wild, @current)
-      else return ["You've won every wild mountain."]
+  (series, _) = series_and_number(@current)
+  [@way_to(@next_unwon(series) else return all_won(series))]
+}
 
-    return [@way_to(unwon)]
+// The six are meant to be won in order. The wild ones go on from this one, and then round again.
+fn Game.next_unwon(self, series: Series) -> Int? {
+  match series {
+    :handmade => @first_unwon(series.start, series.end())
+    :wild => @first_unwon(@current, series.end()) else @first_unwon(series.start, @current)
   }
-
-  unwon = @first_unwon(0, first_wild) else return [
-    "You've won every mountain. The child peels the orange, and gives you half.",
-    "Type wild 1 for more.",
-  ]
-
-  [@way_to(unwon)]
 }
 
 fn Game.first_unwon(self, from: Int, to: Int) -> Int? {
@@ -177,18 +170,26 @@ fn Game.first_unwon(self, from: Int, to: Int) -> Int? {
 
 fn Game.way_to(self, index: Int) -> Text {
   if index == @current + 1 { return "Type next to go on." }
-  if index < first_wild { return "Type mountain {index + 1} to go on." }
-  "Type wild {index - first_wild + 1} to go on."
+  (series, number) = series_and_number(index)
+  "Type {series.command} {number} to go on."
+}
+
+table all_won(series: Series) -> List<Text> {
+  :handmade => [
+    "You've won every mountain. The child peels the orange, and gives you half.",
+    "Type wild 1 for more.",
+  ]
+  :wild     => ["You've won every wild mountain."]
 }
 
 fn Game.mountain_list(self) -> List<Text> {
   var lines = List<Text>()
   for index, entry in @attempts {
-    is_wild = index >= first_wild
-    if is_wild and not @visited.has(index) { continue }
+    (series, number) = series_and_number(index)
+    if series is :wild and not @visited.has(index) { continue }
 
     marker = if index == @current { ">" } else { " " }
-    label = if is_wild { entry.mountain.name } else { "{index + 1}  {entry.mountain.name}" }
+    label = if series is :wild { entry.mountain.name } else { "{number}  {entry.mountain.name}" }
     allowance = entry.mountain.max_boards.with_noun("board", "boards")
     best = match entry.fewest_bruises {
       none => "not won yet"

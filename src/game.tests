@@ -1,5 +1,7 @@
 // Rules for any command, and any run of commands. The tests of each topic are in play/.
 import ./play/player { follow_hints }
+import ./puzzles { handmade }
+import ./wild { wild_puzzles }
 
 test "a line that can't be obeyed gets a reason, and changes nothing" {
   (line, reason) = each(
