@@ -53,12 +53,12 @@ pub fn Condition.rebound(self, hit: Split) -> Split {
   Split { across, along: hit.along - hit.along.sign() * braking }
 }
 
-// A hit at twice the bruising speed leaves two bruises, and so on.
-pub fn Condition.bruises_from(self, hit: Split) -> Int {
-  require hit.across >= 0
+// Takes the speed of a hit or a wedge. Twice the bruising speed leaves two bruises, and so on.
+pub fn Condition.bruises_from(self, speed: Int) -> Int {
+  require speed >= 0
   claim result >= 0
 
-  hit.across / (@firmness * meter_per_second)
+  speed / (@firmness * meter_per_second)
 }
 
 // The orange's condition, and for how many ticks it has been outside the zone that causes it.

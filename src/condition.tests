@@ -12,9 +12,9 @@ test "a wet orange slides on after a glancing hit" {
 
 test "bruises start at 15, 12 and 8 meters a second, and each multiple adds one" {
   (condition, speed) = each((Condition.frozen, 7500), (Condition.wet, 6000), (Condition.warm, 4000))
-  expect condition.bruises_from(Split { across: speed - 1, along: 99_999 }) == 0
-  expect condition.bruises_from(Split { across: speed, along: 0 }) == 1
-  expect condition.bruises_from(Split { across: 3 * speed, along: 0 }) == 3
+  expect condition.bruises_from(speed - 1) == 0
+  expect condition.bruises_from(speed) == 1
+  expect condition.bruises_from(3 * speed) == 3
 }
 
 fn after(start: Peel, zone: Zone, ticks: Int) -> Peel {

@@ -138,7 +138,7 @@ pub fn Hit.new(before: Snapshot, wall: Wall) -> Hit {
   proof joined_well(out, side, length, across, rebound.along, bounce, slide, after)
   proof split_well(out, side, length, before.velocity, impact)
   proof obeys_rules(out, side, length, before, impact, across, rebound.along, after)
-  bruises = before.condition.bruises_from(impact)
+  bruises = before.condition.bruises_from(impact.across)
   Hit { before, wall, speed: impact.across, bruises, after }
 }
 

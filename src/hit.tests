@@ -43,3 +43,9 @@ test "an orange that runs into either tip of a wall hits it head on, and goes ba
   expect touch.speed == 8000 and touch.bruises > 0
   expect touch.after == vector(0, end * back)
 }
+
+test "no speed along a wall adds a bruise" {
+  (state, speed) = each((Condition.frozen, 7499), (Condition.wet, 5999), (Condition.warm, 3999))
+  level = each_way(vector(-30_000, 0), vector(30_000, 0))
+  expect hit_by(state, vector(0, 1), vector(99_999, -speed), level).bruises == 0
+}

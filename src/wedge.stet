@@ -1,6 +1,5 @@
 // A wedge is where the orange jams in a crack, and loses all its speed. Only this module can make a
 // Wedge, so its claims cover every wedge of every fall.
-import ./condition { Split }
 import ./hit { bruising_speed, squared }
 import ./snapshot { Snapshot }
 
@@ -13,5 +12,5 @@ pub type Wedge { pub readonly before: Snapshot, pub readonly speed: Int, pub rea
 
 pub fn Wedge.new(before: Snapshot) -> Wedge {
   speed = before.velocity.length()
-  Wedge { before, speed, bruises: before.condition.bruises_from(Split { across: speed, along: 0 }) }
+  Wedge { before, speed, bruises: before.condition.bruises_from(speed) }
 }
