@@ -64,13 +64,10 @@ pub fn Condition.bruises_from(self, speed: Int) -> Int {
 // The orange's condition, and for how many ticks it has been outside the zone that causes it.
 pub data Peel { condition: Condition, ticks_away: Size = 0 }
 
+// How long each condition lingers is claimed by follows_zone, in fall_rules.stet.
 pub fn Peel.after_tick_in(self, zone: Zone) -> Peel {
-  // Only the zone that the orange is in can give it a new condition, and never within a second.
+  // Only the zone that the orange is in can give it a new condition.
   claim result.condition == @condition or result.condition == zone.condition
-  claim if @ticks_away < ticks_per_second { result.condition == @condition }
-
-  // No condition outlasts two seconds away from its zone.
-  claim if @ticks_away >= 2 * ticks_per_second { result.condition == zone.condition }
   claim result.ticks_away == if result.condition == zone.condition { 0 } else { @ticks_away + 1 }
 
   if zone.condition == @condition or @ticks_away >= @condition.linger {
