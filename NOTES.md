@@ -16,28 +16,27 @@
 ## Other rules
 
 ### The fall
-- A column is one meter wide and a row is two meters tall. Rows count upward from 0.
 - The orange is a point, so it can roll through any gap under a board. It slips off the ledge at 2 m/s, already frozen.
 - A zone is a range of columns, and includes the air above it.
 - The orange has one condition at a time, and a new zone takes over only when the old condition has worn off.
 - Boards and the ground give the same bounce. Only the orange's condition changes it.
 - A board can be hit from either side, or head on at a tip.
 - A wet orange sticks to slopes of up to 45 degrees, and slides down one of 55 or more. One of 50 barely slows it.
-- A hit at twice the bruising speed leaves two bruises, and so on. The fourth bruise squashes the orange.
+- A hit at twice the bruising speed leaves two bruises, and so on.
 - The orange turns back just short of what it hits. That's under a millimeter, unless it's skimming another surface or a corner of the ground, when it can be a few centimeters.
 - A wedged orange may slide or roll on from rest, or stay in its crack, even one that opens downhill. A wedge's bruises show as `X`, and can squash it. A wedge from 1 m/s or more gets a line in the report, after that tick's hits, with its speed rounded down and any bruises. A slower one gets none, and nor does one whose eighth hit has already ended the drop.
 - A winning drop ends with the first straight move that touches the child's reach, at the next bounce or the end of that tick. That's the landing place, even if it's just past the reach. That bounce's bruises count, and a fourth still squashes the orange. Nothing later counts.
-- A drop is lost if the orange leaves either side of the picture, or stays in one spot for three seconds in one condition or for ten in any. One spot is 5 cm each way.
+- The orange has stopped as soon as it has stayed in one spot for three seconds in one condition or for ten in any. One spot is 5 cm each way.
 
 ### Boards
-- A board is six meters long. One that's typed as -90 is listed as 90. Its true angle, and not the one that's drawn, decides where it can go.
+- A board that's typed as -90 is listed as 90. Its true angle, and not the one that's drawn, decides where it can go.
 - Boards may cross each other, be partly buried or stick out of the picture. One can't be wholly buried, even with its tip at the surface, or go through the picnic.
 - A board may go through the child, who reaches through boards.
 - Removing a board renumbers the ones after it.
 
 ### Mountains
 - A wild mountain has no name or story.
-- Any mountain can be played at any time. Each keeps its boards and best drop until the program ends, and nothing is saved.
+- Any mountain can be played at any time. Each keeps its boards and best drop until the program ends.
 - `next` goes through the wild mountains by number, and wild 300 is the last.
 - A wild win points to the first unwon wild mountain after it, going round from 300 to 1, or says that they're all won. A win on one of the six points to the first of the six that's unwon, or says that they're all won and points to wild 1.
 - `mountains` lists the six, and then each wild mountain that I've visited, by number.
